@@ -1,0 +1,57 @@
+// Operations along one row of dots, 64 dots at a time.
+//
+// A row is a slice of words. Its leftmost dot is the highest bit of its first word, and a set bit
+// is a black dot. Everything beyond either end counts as white.
+
+// How far a dot can move while it stays in the same word or the one next to it.
+type Step = Int where 0 <= it < 64
+
+// Keeps a dot only if it's the left end of `length` black dots in a row.
+pub simd fn keep_run_starts(edit row: [u64], length: Size) {
+  combine_rightward(edit row, length, (a, b) => a & b)
+}
+
+// Makes each black dot the right end of `length` black dots in a row.
+pub simd fn extend_left(edit row: [u64], length: Size) {
+  combine_rightward(edit row, length, (a, b) => a | b)
+}
+
+// Combines the `length` dots that start at each dot. Each pass combines two spans that touch or
+// overlap, which doubles what a dot covers, so a length of 32 takes five passes.
+inline fn combine_rightward(edit row: [u64], length: Size, combine: fn(u64, u64) -> u64) {
+  if row.is_empty() { return }
+
+  last = row.size - 1
+  var covered = 1
+  while covered < length {
+    step: Step = min(min(covered, length - covered), 63)
+    for i in 0..last {
+      row[i] = combine(row[i], dots_from(row[i], row[i + 1], step))
+    }
+
+    row[last] = combine(row[last], dots_from(row[last], 0, step))
+    covered += step
+  }
+}
+
+// Writes `row` to `shifted`, with each dot `distance` further to the right.
+pub simd fn shift_right(row: [u64], distance: Size, edit shifted: [u64]) {
+  require shifted.size == row.size, distance / 64 < row.size
+
+  whole_words = distance / 64
+  step: Step = distance % 64
+  shifted[..whole_words].fill(0)
+  edit rest = shifted[whole_words..]
+  rest[0] = dots_before(0, row[0], step)
+  for i in 1..rest.size { rest[i] = dots_before(row[i - 1], row[i], step) }
+}
+
+// Returns the 64 dots that start `step` dots into `word`.
+inline fn dots_from(word: u64, next: u64, step: Step) -> u64 {
+  (word <<% step) | ((next >> 1) >> (63 - step))
+}
+
+// Returns the 64 dots that start `step` dots before `word`.
+inline fn dots_before(previous: u64, word: u64, step: Step) -> u64 {
+  ((previous <<% 1) <<% (63 - step)) | (word >> step)
+}
