@@ -1,0 +1,73 @@
+// Pages as plain grids of dots, and a slow model of the filter that shares no code with it.
+
+pub data Grid { width: Int, height: Int, dots: List<Bool> }
+
+pub fn grid_of(width: Int, height: Int, is_black: fn(Int, Int) -> Bool) -> Grid {
+  dots = List.filled_by(width * height, at => is_black(at % width, at / width))
+  Grid { width, height, dots }
+}
+
+// Makes a page from lines in which # is a black dot.
+pub fn picture(text: Str) -> Grid {
+  lines = text.lines()
+  grid_of(lines[0].size, lines.size, (x, y) => lines[y][x] == '#')
+}
+
+// The paper around the page is white.
+pub fn Grid.is_black(self, x: Int, y: Int) -> Bool {
+  0 <= x < @width and 0 <= y < @height and @dots[y * @width + x]
+}
+
+pub fn Grid.is_solid(self, left: Int, top: Int, side: Int) -> Bool {
+  for y in top..top + side {
+    for x in left..left + side {
+      if not @is_black(x, y) { return false }
+    }
+  }
+
+  true
+}
+
+// Tries every place for a solid square that's thicker than a thin stroke and than two rims, and
+// marks the dots that are further than the rim from the square's outside.
+pub fn Grid.interior(self, rim: Int, thin: Int) -> Grid {
+  var side = 1
+  while side <= thin or side <= rim + rim { side += 1 }
+
+  var marked = grid_of(@width, @height, (_, _) => false)
+  for top in 0..@height {
+    for left in 0..@width {
+      if not @is_solid(left, top, side) { continue }
+      for y in top + rim..top + side - rim {
+        for x in left + rim..left + side - rim { marked.dots[y * @width + x] = true }
+      }
+    }
+  }
+
+  marked
+}
+
+// Random dots would almost never make a heavy area, so generated pages are drawn instead: black
+// patches, and then smaller white ones, which stand for lettering.
+pub data Sketch { width: Width, height: Height, black: Patches, white: Patches }
+pub data Patch { left: u8, top: u8, width: u8, height: u8 }
+pub type Width = Int where 1 <= it <= 140
+pub type Height = Int where 1 <= it <= 30
+pub type Patches = List<Patch> where it.size <= 5
+
+// With no black patches, the page starts all black.
+pub fn Sketch.draw(self) -> Grid {
+  grid_of(@width, @height, (x, y) => {
+    is_inked = @black.is_empty() or @black.any(patch => @covers(patch, 100, x, y))
+    is_inked and not @white.any(patch => @covers(patch, 4, x, y))
+  })
+}
+
+fn Sketch.covers(self, patch: Patch, max_side: Int, x: Int, y: Int) -> Bool {
+  across = x - Int(patch.left) % @width
+  down = y - Int(patch.top) % @height
+  0 <= across <= Int(patch.width) % max_side and 0 <= down <= Int(patch.height) % max_side
+}
+
+pub type SmallRim = Int where 1 <= it <= 4
+pub type SmallThin = Int where 1 <= it <= 12
