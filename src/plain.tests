@@ -1,5 +1,7 @@
 // Pages as plain grids of dots, and a slow model of the filter that shares no code with it.
 
+import ./pattern { Pattern }
+
 pub data Grid { width: Int, height: Int, dots: List<Bool> }
 
 pub fn grid_of(width: Int, height: Int, is_black: fn(Int, Int) -> Bool) -> Grid {
@@ -45,6 +47,33 @@ pub fn Grid.interior(self, rim: Int, thin: Int) -> Grid {
   }
 
   marked
+}
+
+pub fn Grid.hollowed(self, rim: Int, thin: Int, pattern: Pattern) -> Grid {
+  inside = @interior(rim, thin)
+  grid_of(@width, @height, (x, y) => {
+    @is_black(x, y) and (not inside.is_black(x, y) or is_in_pattern(pattern, x, y))
+  })
+}
+
+fn is_in_pattern(pattern: Pattern, x: Int, y: Int) -> Bool {
+  match pattern {
+    :half => (x + y) % 2 == 0
+    :quarter => (x + 2 * y) % 4 == 0
+    :eighth => y % 2 == 0 and (x + y) % 4 == 0
+    :blank => false
+  }
+}
+
+pub fn Grid.black_count(self) -> Int { @dots.count(is_black => is_black) }
+
+pub fn Grid.packed_row(self, y: Int) -> List<u8> {
+  var bytes = List.filled((@width + 7) / 8, u8(0))
+  for x in 0..@width {
+    if @is_black(x, y) { bytes[x / 8] |= u8(0x80) >> (x % 8) }
+  }
+
+  bytes
 }
 
 // Random dots would almost never make a heavy area, so generated pages are drawn instead: black

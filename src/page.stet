@@ -1,0 +1,79 @@
+// Filters one page, a row at a time.
+
+import ./interior { Dots, Finder, Shape }
+import ./packing
+import ./pattern { Pattern, count_black, lighten }
+
+pub data Style { shape: Shape, pattern: Pattern }
+
+// How many black dots came in, and how many of those were removed.
+pub data Tally { black: Int = 0, removed: Int = 0 }
+
+pub type Filter {
+  width: Dots,
+  height: Dots,
+  pattern: Pattern,
+  finder: Finder?,  // This is none if the page is too small to have a heavy area.
+
+  // Rows wait here until their interior is known. Row y is at `y % waiting.size`.
+  waiting: List<List<u64>>,
+  rows_taken: Size = 0,
+  pub readonly tally: Tally = Tally {},
+
+  // These are only here so that a row needs no allocation.
+  mask: List<u64>,
+  packed: List<u8>,
+}
+
+pub fn Filter.new(width: Dots, height: Dots, style: Style) -> Filter {
+  words = packing.word_count(width)
+  can_hollow = style.shape.side() <= min(width, height)
+  delay = if can_hollow { style.shape.reach() } else { 0 }
+  white = List.filled(words, u64(0))
+  Filter {
+    width,
+    height,
+    pattern: style.pattern,
+    finder: if can_hollow { Finder(style.shape, words) } else { none },
+    waiting: List.filled(delay + 1, white),
+    mask: white,
+    packed: List.filled(packing.byte_count(width), u8(0)),
+  }
+}
+
+// Takes the page's next packed row, and passes `emit` each row that's finished by it. The page's
+// last row finishes all the rest.
+pub fn Filter.push<E>(edit self, row: [u8], emit: fn([u8]) fails E) {
+  require row.size == @packed.size, @rows_taken < @height
+
+  y = @rows_taken
+  @rows_taken += 1
+  edit words = @waiting[y % @waiting.size]
+  packing.to_words(row, @width, edit words)
+  @tally.black += count_black(words)
+  @mask.copy_from(words)
+  @advance(y, emit)
+
+  if @rows_taken == @height {
+    // The paper below the page is white.
+    for below in @height..@height + @delay() {
+      @mask.fill(0)
+      @advance(below, emit)
+    }
+  }
+}
+
+fn Filter.delay(self) -> Size { @waiting.size - 1 }
+
+// Shows the finder row `newest`, which is in `mask`, and emits the row that was waiting for it.
+fn Filter.advance<E>(edit self, newest: Size, emit: fn([u8]) fails E) {
+  if edit @finder is some(finder) { finder.push(edit @mask) } else { @mask.fill(0) }
+
+  y = newest - @delay()
+  if y < 0 { return }
+
+  edit words = @waiting[y % @waiting.size]
+  @tally.removed += lighten(edit words, @mask, @pattern.kept_in_row(y))
+  packing.to_bytes(words, edit @packed)
+  emit(@packed)
+}
