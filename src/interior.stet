@@ -5,10 +5,8 @@
 // work marks where squares fit, and the second half grows each mark into a core.
 
 import ./bit_rows
+import ./units { Dots }
 import ./window { Window }
-
-// A distance on a page. The limit is that of a PBM page's sides.
-pub type Dots = Int where 1 <= it < 1 << 31
 
 pub data Shape {
   rim: Dots,   // Black dots this close to white are kept.

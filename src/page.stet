@@ -1,8 +1,9 @@
 // Filters one page, a row at a time.
 
-import ./interior { Dots, Finder, Shape }
+import ./interior { Finder, Shape }
 import ./packing
 import ./pattern { Pattern, count_black, lighten }
+import ./units { Dots }
 
 pub data Style { shape: Shape, pattern: Pattern }
 
