@@ -24,6 +24,8 @@ pub type HeaderParser { stage: Stage = :start, is_in_comment: Bool = false }
 type Stage = start | after_p | after_p4 | width(Digits?) | height(width: Dots, Digits?)
 type Digits = Int where 0 <= it < 1 << 31
 
+pub fn HeaderParser.new() -> HeaderParser { HeaderParser {} }
+
 // False if there has been nothing but white space, which may come between pages and after the last.
 pub fn HeaderParser.has_begun(self) -> Bool { @stage is not :start }
 

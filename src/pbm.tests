@@ -1,6 +1,6 @@
 // Returns the width, the height and the bytes that follow the header.
 fn parse(text: Str) -> (Int, Int, Text)? {
-  var parser = HeaderParser {}
+  var parser = HeaderParser()
   for at, byte in text.bytes {
     if parser.push(byte) is some(header) {
       return (header.width, header.height, text.bytes[at + 1..].utf8_lossy())

@@ -76,6 +76,12 @@ pub fn Grid.packed_row(self, y: Int) -> List<u8> {
   bytes
 }
 
+pub fn Grid.pbm(self) -> List<u8> {
+  var bytes = copy "P4\n{@width} {@height}\n".bytes
+  for y in 0..@height { bytes.append(@packed_row(y)) }
+  bytes
+}
+
 // Random dots would almost never make a heavy area, so generated pages are drawn instead: black
 // patches, and then smaller white ones, which stand for lettering.
 pub data Sketch { width: Width, height: Height, black: Patches, white: Patches }

@@ -1,0 +1,59 @@
+// Runs a stream of PBM pages through the filter.
+
+import io
+import ./packing
+import ./page { Filter, Style }
+import ./pbm { Damage, Header, HeaderParser }
+
+pub data BadPage { number: Int, damage: Damage }
+
+pub fn filter_pages(edit input: io.Reader, style: Style, write: fn([u8]) fails io.Error) {
+  var pages_done = 0
+  {
+    while read_header(edit input) is some(header) {
+      filter_page(edit input, header, style, write)
+      pages_done += 1
+    }
+
+    if pages_done == 0 { fail Damage.no_pages }
+  } catch Damage(damage) {
+    fail BadPage { number: pages_done + 1, damage }
+  }
+}
+
+// Returns none if the input ends between pages.
+fn read_header(edit input: io.Reader) -> Header? {
+  var parser = HeaderParser()
+  while input.fill(1) > 0 {
+    byte = input.buffered()[0]
+    input.skip(1)
+    if parser.push(byte) is some(header) { return header }
+  }
+
+  if parser.has_begun() { fail Damage.cut_short }
+  none
+}
+
+fn filter_page(
+  edit input: io.Reader,
+  header: Header,
+  style: Style,
+  write: fn([u8]) fails io.Error,
+) {
+  row_size = packing.byte_count(header.width)
+
+  // The window isn't made until a row has really come, so a false width can't use up the memory.
+  buffer_row(edit input, row_size)
+  var filter = Filter(header.width, header.height, style)
+
+  write(header.text())
+  for _ in 0..header.height {
+    buffer_row(edit input, row_size)
+    filter.push(input.buffered()[..row_size], write)
+    input.skip(row_size)
+  }
+}
+
+fn buffer_row(edit input: io.Reader, row_size: Size) {
+  if input.fill(row_size) < row_size { fail Damage.cut_short }
+}
