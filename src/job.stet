@@ -2,23 +2,36 @@
 
 import io
 import ./packing
-import ./page { Filter, Style }
+import ./page { Filter, Style, Tally }
 import ./pbm { Damage, Header, HeaderParser }
 
 pub data BadPage { number: Int, damage: Damage }
 
-pub fn filter_pages(edit input: io.Reader, style: Style, write: fn([u8]) fails io.Error) {
-  var pages_done = 0
+pub data Totals { pages: Int = 0, tally: Tally = Tally {} }
+
+// Calls `on_page` with each page's number and tally, once all of its rows have gone to `write`.
+pub fn filter_pages(
+  edit input: io.Reader,
+  style: Style,
+  write: fn([u8]) fails io.Error,
+  on_page: fn(Int, Tally),
+) -> Totals {
+  var totals = Totals {}
   {
     while read_header(edit input) is some(header) {
-      filter_page(edit input, header, style, write)
-      pages_done += 1
+      tally = filter_page(edit input, header, style, write)
+      totals.pages += 1
+      totals.tally.black += tally.black
+      totals.tally.removed += tally.removed
+      on_page(totals.pages, tally)
     }
 
-    if pages_done == 0 { fail Damage.no_pages }
+    if totals.pages == 0 { fail Damage.no_pages }
   } catch Damage(damage) {
-    fail BadPage { number: pages_done + 1, damage }
+    fail BadPage { number: totals.pages + 1, damage }
   }
+
+  totals
 }
 
 // Returns none if the input ends between pages.
@@ -39,7 +52,7 @@ fn filter_page(
   header: Header,
   style: Style,
   write: fn([u8]) fails io.Error,
-) {
+) -> Tally {
   row_size = packing.byte_count(header.width)
 
   // The window isn't made until a row has really come, so a false width can't use up the memory.
@@ -52,6 +65,8 @@ fn filter_page(
     filter.push(input.buffered()[..row_size], write)
     input.skip(row_size)
   }
+
+  filter.tally
 }
 
 fn buffer_row(edit input: io.Reader, row_size: Size) {

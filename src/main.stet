@@ -1,13 +1,15 @@
 // hollow [FILE]
 //
-// Reads PBM pages, and writes them with their heavy black areas hollowed out.
+// Reads PBM pages, and writes them with their heavy black areas hollowed out. The report of
+// the dots saved goes to standard error.
 
 import cli
 import io
 import ./interior { Shape }
-import ./job { BadPage }
+import ./job { BadPage, Totals }
 import ./page { Style }
 import ./pattern { Pattern }
+import ./report
 import ./units { Dots }
 
 // Saves toner by hollowing out the heavy black areas of binary PBM pages.
@@ -26,7 +28,15 @@ Options is cli.Cli {
 fn run(options: Options) {
   style = Style { shape: Shape { rim: options.rim, thin: options.thin }, pattern: options.pattern }
   var input = io.reader_or_stdin(options.file?.path())
-  io.with_stdout(write => job.filter_pages(edit input, style, write))
+  var totals = Totals {}
+  io.with_stdout(write => {
+    totals = job.filter_pages(edit input, style, write, (number, tally) => {
+      io.print_error(report.page_line(number, tally))
+    })
+  })
+
+  // The total comes only once all the output has been written, so it marks a finished job.
+  io.print_error(report.total_line(totals.pages, totals.tally))
 }
 
 fn main() -> u8 {

@@ -17,9 +17,32 @@ fn hollow(arguments: Str, input: [u8] = []) -> Outcome {
 
 fn solid(width: Int, height: Int) -> Grid { grid_of(width, height, (_, _) => true) }
 
+// What a run should print, with the saving counted from the model's pages.
+fn model_outcome(pages: [Grid], rim: Int, thin: Int, pattern: Pattern) -> Outcome {
+  var outcome = Outcome {}, all_before = 0, all_after = 0
+  for index, page in pages {
+    output = page.hollowed(rim, thin, pattern)
+    outcome.stdout.append(output.pbm())
+    outcome.stderr += "page {index + 1}: {saving(page.black_count(), output.black_count())}\n"
+    all_before += page.black_count()
+    all_after += output.black_count()
+  }
+
+  noun = if pages.size == 1 { "page" } else { "pages" }
+  outcome.stderr += "total for {pages.size} {noun}: {saving(all_before, all_after)}\n"
+  outcome
+}
+
+fn saving(before: Int, after: Int) -> Text {
+  if before == 0 { return "saved 0 of 0 black dots" }
+  saved = before - after
+  percent = "{100 * saved / before}.{1000 * saved / before % 10}%"
+  "saved {saved.with_commas()} of {before.with_commas()} black dots ({percent})"
+}
+
 type Sketches = List<Sketch> where 1 <= it.size <= 3
 
-test "a job's pages are the model's" (
+test "a job's pages and report are the model's" (
   sketches: Sketches,
   rim: SmallRim,
   thin: SmallThin,
@@ -27,16 +50,15 @@ test "a job's pages are the model's" (
 ) with scenarios {
   pages = sketches.map(sketch => sketch.draw())
   input = pages.flat_map(page => page.pbm())
-  expected = pages.flat_map(page => page.hollowed(rim, thin, pattern).pbm())
   with_tool(() => {
     expect hollow("--rim {rim} --thin {thin} --pattern {pattern.name}", input)
-      == Outcome { stdout: expected }
+      == model_outcome(pages, rim, thin, pattern)
   })
 }
 
 test "the defaults, from a file or from standard input" with scenarios {
   page = grid_of(60, 30, (x, _) => x != 24 and x < 50)  // The strokes are 24 and 25 dots thick.
-  expected = Outcome { stdout: page.hollowed(4, 24, :quarter).pbm() }
+  expected = model_outcome([page], 4, 24, :quarter)
   with_tool(() => {
     write_file("in.pbm", page.pbm())
     expect hollow("in.pbm") == expected
@@ -47,8 +69,14 @@ test "the defaults, from a file or from standard input" with scenarios {
 test "comments, space between pages and spare bits are dropped" with scenarios {
   input = concat(["P4 # first\n3 3\n", [0xff, 0xff, 0xff], "\n\nP4 1 1 ", [0x7f], "\n"])
   expected = concat(["P4\n3 3\n", [0xe0, 0xa0, 0xe0], "P4\n1 1\n", [0]])
+  stderr = """
+    page 1: saved 1 of 9 black dots (11.1%)
+    page 2: saved 0 of 0 black dots
+    total for 2 pages: saved 1 of 9 black dots (11.1%)
+
+    """
   with_tool(() => {
-    expect hollow("-r 1 -t 1 -p blank", input) == Outcome { stdout: expected }
+    expect hollow("-r 1 -t 1 -p blank", input) == Outcome { stdout: expected, stderr }
   })
 }
 
@@ -67,13 +95,16 @@ test "rows come out while the input is still open" with scenarios {
   })
 }
 
-test "a job that's cut short inside a page fails" with scenarios {
+test "a job that's cut short inside a page fails, and gets no total" with scenarios {
   page = solid(9, 3).pbm()
   with_tool(() => {
     for size in 1..page.size {
       outcome = hollow("-r 1 -t 1", page + page[..size])
       expect outcome.exit_code == 1
-      expect outcome.stderr == "hollow: page 2: the input ends before the page does\n"
+      expect outcome.stderr.lines() == [
+        "page 1: saved 5 of 27 black dots (18.5%)",
+        "hollow: page 2: the input ends before the page does",
+      ]
     }
   })
 }

@@ -22,6 +22,7 @@ printf 'P4\n8 4\n\377\377\377\377' > in
 printf 'P4\n8 4\n\377\201\201\377' > expected
 expect_exit 0 "$PROGRAM" --rim 1 --thin 2 --pattern blank in
 cmp expected out
+expect_text err 'total for 1 page: saved 12 of 32 black dots (37.5%)'
 
 head -c 9 in > short
 expect_exit 1 "$PROGRAM" short

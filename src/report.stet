@@ -1,0 +1,18 @@
+// The lines that tell the user what was saved.
+
+import ./page { Tally }
+
+pub fn page_line(number: Int, tally: Tally) -> Text { "page {number}: {describe(tally)}" }
+
+pub fn total_line(pages: Int, tally: Tally) -> Text {
+  "total for {pages.with_noun("page", "pages")}: {describe(tally)}"
+}
+
+fn describe(tally: Tally) -> Text {
+  counts = "saved {tally.removed.with_commas()} of {tally.black.with_commas()} black dots"
+  if tally.black == 0 { return counts }
+
+  // The share is rounded down, so that it never overstates the saving.
+  tenths = Int(i128(tally.removed) * 1000 / i128(tally.black))
+  "{counts} ({tenths / 10}.{tenths % 10}%)"
+}
