@@ -7,9 +7,9 @@
   a ruler would keep, and makes the rim up to 1.4 times as thick along a slanted edge.
 - **Is the page's edge white?** Yes, as the paper around it is. A banner that runs off the page keeps
   its rim there.
-- **What is "too thin to hollow"?** A rim alone would put specks in bold small print, so there's a
-  second setting, `--thin`. A stroke is too thin wherever no solid square fits in it that's wider
-  than both `--thin` and two rims. Thin strokes that merge into such a square count as a heavy area.
+- **What is "too thin to hollow"?** Any stroke up to two rims thick, so the rim is also what protects
+  small print. Where thin strokes merge into a thicker spot, as at the point of a bold W, that spot
+  can lose a few dots. A separate threshold for thickness was tried, and left headings blotchy.
 
 ## Rules that must always hold
 1. A white dot never turns black.

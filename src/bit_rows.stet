@@ -7,30 +7,18 @@
 type Step = Int where 0 <= it < 64
 
 // Keeps a dot only if it's the left end of `length` black dots in a row.
+// Each pass combines two runs that touch or overlap, which doubles the length that's been checked,
+// so a length of 32 takes five passes.
 pub simd fn keep_run_starts(edit row: [u64], length: Size) {
-  combine_rightward(edit row, length, (a, b) => a & b)
-}
-
-// Makes each black dot the right end of `length` black dots in a row.
-pub simd fn extend_left(edit row: [u64], length: Size) {
-  combine_rightward(edit row, length, (a, b) => a | b)
-}
-
-// Combines the `length` dots that start at each dot. Each pass combines two spans that touch or
-// overlap, which doubles what a dot covers, so a length of 32 takes five passes.
-inline fn combine_rightward(edit row: [u64], length: Size, combine: fn(u64, u64) -> u64) {
-  if row.is_empty() { return }
+  require not row.is_empty()
 
   last = row.size - 1
-  var covered = 1
-  while covered < length {
-    step: Step = min(min(covered, length - covered), 63)
-    for i in 0..last {
-      row[i] = combine(row[i], dots_from(row[i], row[i + 1], step))
-    }
-
-    row[last] = combine(row[last], dots_from(row[last], 0, step))
-    covered += step
+  var checked = 1
+  while checked < length {
+    step: Step = min(min(checked, length - checked), 63)
+    for i in 0..last { row[i] &= dots_from(row[i], row[i + 1], step) }
+    row[last] &= dots_from(row[last], 0, step)
+    checked += step
   }
 }
 

@@ -14,31 +14,25 @@ fn black_count(row: [u64], from: Int, length: Int) -> Int {
 }
 
 fn check_runs(row: [u64], length: Length) {
-  counts = List.filled_by(64 * row.size, x => black_count(row, x, length))
-
-  var starts = copy row, extended = copy row
+  var starts = copy row
   keep_run_starts(edit starts, length)
-  extend_left(edit extended, length)
-  expect dots_of(starts) == counts.map(count => count == length)
-  expect dots_of(extended) == counts.map(count => count > 0)
+  expect dots_of(starts)
+    == List.filled_by(64 * row.size, x => black_count(row, x, length) == length)
 }
 
 test "a run that crosses two words, worked by hand" {
   var row: List<u64> = [0b111, 0b11 << 62]
   keep_run_starts(edit row, 4)
   expect row == [0b110, 0]
-  extend_left(edit row, 3)
-  expect row == [0b11110, 0]
 }
 
 test "runs agree with a count of single dots" (row: Row, length: Length) { check_runs(row, length) }
 
-// Generated words seldom have long runs of either color.
+// Generated words seldom have long runs.
 test "every length, on long runs" {
   all_black = u64.max_value()
   for length in 1..=200 {
     check_runs([0xff, all_black, all_black, all_black <<% 20], length)
-    check_runs([0, 0, 0, 1], length)
   }
 }
 

@@ -5,7 +5,6 @@
 
 import cli
 import io
-import ./interior { Shape }
 import ./job { BadPage, Totals }
 import ./page { Style }
 import ./pattern { Pattern }
@@ -13,20 +12,19 @@ import ./report
 import ./units { Dots }
 
 // Saves toner by hollowing out the heavy black areas of binary PBM pages.
-// Sizes are in dots, and the defaults suit 600 dots per inch.
+// Strokes up to two rims thick are untouched. The default rim suits 600 dots per inch.
 data Options {
   file: cli.FileOrDash?,        // the pages to read, in place of standard input
-  rim: Dots = 4,                // keep black dots that are this close to white
-  thin: Dots = 24,              // leave strokes up to this thick untouched
+  rim: Dots = 10,               // keep black dots that are this close to white
   pattern: Pattern = :quarter,  // how much ink stays inside
 }
 
 Options is cli.Cli {
-  file as "FILE", rim as "-r --rim DOTS", thin as "-t --thin DOTS", pattern as "-p --pattern"
+  file as "FILE", rim as "-r --rim DOTS", pattern as "-p --pattern"
 }
 
 fn run(options: Options) {
-  style = Style { shape: Shape { rim: options.rim, thin: options.thin }, pattern: options.pattern }
+  style = Style { rim: options.rim, pattern: options.pattern }
   var input = io.reader_or_stdin(options.file?.path())
   var totals = Totals {}
   io.with_stdout(write => {

@@ -1,6 +1,6 @@
 // These tests run the real main on a simulated machine.
 import server/scenarios { CommandResult, becomes_true, run_command, start_command, write_file }
-import ./plain { Grid, Sketch, SmallRim, SmallThin, grid_of }
+import ./plain { Grid, Sketch, SmallRim, grid_of }
 
 fn with_tool(scene: fn()) { scenarios.run(main, autostart: false, scene) }
 
@@ -18,10 +18,10 @@ fn hollow(arguments: Str, input: [u8] = []) -> Outcome {
 fn solid(width: Int, height: Int) -> Grid { grid_of(width, height, (_, _) => true) }
 
 // What a run should print, with the saving counted from the model's pages.
-fn model_outcome(pages: [Grid], rim: Int, thin: Int, pattern: Pattern) -> Outcome {
+fn model_outcome(pages: [Grid], rim: Int, pattern: Pattern) -> Outcome {
   var outcome = Outcome {}, all_before = 0, all_after = 0
   for index, page in pages {
-    output = page.hollowed(rim, thin, pattern)
+    output = page.hollowed(rim, pattern)
     outcome.stdout.append(output.pbm())
     outcome.stderr += "page {index + 1}: {saving(page.black_count(), output.black_count())}\n"
     all_before += page.black_count()
@@ -45,20 +45,19 @@ type Sketches = List<Sketch> where 1 <= it.size <= 3
 test "a job's pages and report are the model's" (
   sketches: Sketches,
   rim: SmallRim,
-  thin: SmallThin,
   pattern: Pattern,
 ) with scenarios {
   pages = sketches.map(sketch => sketch.draw())
   input = pages.flat_map(page => page.pbm())
   with_tool(() => {
-    expect hollow("--rim {rim} --thin {thin} --pattern {pattern.name}", input)
-      == model_outcome(pages, rim, thin, pattern)
+    expect hollow("--rim {rim} --pattern {pattern.name}", input)
+      == model_outcome(pages, rim, pattern)
   })
 }
 
 test "the defaults, from a file or from standard input" with scenarios {
-  page = grid_of(60, 30, (x, _) => x != 24 and x < 50)  // The strokes are 24 and 25 dots thick.
-  expected = model_outcome([page], 4, 24, :quarter)
+  page = grid_of(60, 30, (x, _) => x != 20 and x < 42)  // The strokes are 20 and 21 dots thick.
+  expected = model_outcome([page], 10, :quarter)
   with_tool(() => {
     write_file("in.pbm", page.pbm())
     expect hollow("in.pbm") == expected
@@ -76,16 +75,16 @@ test "comments, space between pages and spare bits are dropped" with scenarios {
 
     """
   with_tool(() => {
-    expect hollow("-r 1 -t 1 -p blank", input) == Outcome { stdout: expected, stderr }
+    expect hollow("-r 1 -p blank", input) == Outcome { stdout: expected, stderr }
   })
 }
 
 test "rows come out while the input is still open" with scenarios {
   page = solid(16, 40)
   input = page.pbm()
-  expected = page.hollowed(1, 4, :quarter).pbm()
+  expected = page.hollowed(3, :quarter).pbm()
   with_tool(() => {
-    process = start_command("-r 1 -t 4")
+    process = start_command("-r 3")
 
     // Ten and a half rows are held back, and three whole rows wait for them.
     process.type_bytes(input[..input.size - 21])
@@ -99,7 +98,7 @@ test "a job that's cut short inside a page fails, and gets no total" with scenar
   page = solid(9, 3).pbm()
   with_tool(() => {
     for size in 1..page.size {
-      outcome = hollow("-r 1 -t 1", page + page[..size])
+      outcome = hollow("-r 1", page + page[..size])
       expect outcome.exit_code == 1
       expect outcome.stderr.lines() == [
         "page 1: saved 5 of 27 black dots (18.5%)",
@@ -124,7 +123,7 @@ test "input that isn't PBM fails, and says why" with scenarios {
 
 test "a wrong command line or a missing file exits with 2" with scenarios {
   with_tool(() => {
-    for arguments in ["--rim 0", "--rim -1", "--thin 0", "--rim 2147483648", "-p dark", "a b"] {
+    for arguments in ["--rim 0", "--rim -1", "--rim 2147483648", "-p dark", "a b"] {
       outcome = run_command(arguments, input: "P4 1 1 x")
       expect outcome.exit_code == 2 and outcome.stdout == ""
     }

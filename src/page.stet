@@ -1,11 +1,11 @@
 // Filters one page, a row at a time.
 
-import ./interior { Finder, Shape }
+import ./interior { Finder, square_side }
 import ./packing
 import ./pattern { Pattern, count_black, lighten }
 import ./units { Dots }
 
-pub data Style { shape: Shape, pattern: Pattern }
+pub data Style { rim: Dots, pattern: Pattern }
 
 // How many black dots came in, and how many of those were removed.
 pub data Tally { black: Int = 0, removed: Int = 0 }
@@ -21,21 +21,20 @@ pub type Filter {
   rows_taken: Size = 0,
   pub readonly tally: Tally = Tally {},
 
-  // These are only here so that a row needs no allocation.
-  mask: List<u64>,
-  packed: List<u8>,
+  mask: List<u64>,   // The interior of the row that's going out. With no finder, it stays empty.
+  packed: List<u8>,  // That row's bytes.
 }
 
 pub fn Filter.new(width: Dots, height: Dots, style: Style) -> Filter {
   words = packing.word_count(width)
-  can_hollow = style.shape.side() <= min(width, height)
-  delay = if can_hollow { style.shape.reach() } else { 0 }
+  can_hollow = square_side(style.rim) <= min(width, height)
+  delay = if can_hollow { style.rim } else { 0 }
   white = List.filled(words, u64(0))
   Filter {
     width,
     height,
     pattern: style.pattern,
-    finder: if can_hollow { Finder(style.shape, words) } else { none },
+    finder: if can_hollow { Finder(style.rim, words) } else { none },
     waiting: List.filled(delay + 1, white),
     mask: white,
     packed: List.filled(packing.byte_count(width), u8(0)),
@@ -52,13 +51,12 @@ pub fn Filter.push<E>(edit self, row: [u8], emit: fn([u8]) fails E) {
   edit words = @waiting[y % @waiting.size]
   packing.to_words(row, @width, edit words)
   @tally.black += count_black(words)
-  @mask.copy_from(words)
   @advance(y, emit)
 
   if @rows_taken == @height {
     // The paper below the page is white.
     for below in @height..@height + @delay() {
-      @mask.fill(0)
+      @waiting[below % @waiting.size].fill(0)
       @advance(below, emit)
     }
   }
@@ -66,9 +64,9 @@ pub fn Filter.push<E>(edit self, row: [u8], emit: fn([u8]) fails E) {
 
 fn Filter.delay(self) -> Size { @waiting.size - 1 }
 
-// Shows the finder row `newest`, which is in `mask`, and emits the row that was waiting for it.
+// Shows the finder row `newest`, and emits the row that was waiting for it.
 fn Filter.advance<E>(edit self, newest: Size, emit: fn([u8]) fails E) {
-  if edit @finder is some(finder) { finder.push(edit @mask) } else { @mask.fill(0) }
+  if edit @finder is some(finder) { finder.push(@waiting[newest % @waiting.size], edit @mask) }
 
   y = newest - @delay()
   if y < 0 { return }

@@ -1,7 +1,7 @@
-import ./plain { Grid, Sketch, SmallRim, SmallThin, grid_of, picture }
+import ./plain { Grid, Sketch, SmallRim, grid_of, picture }
 
-fn filtered(page: Grid, rim: Dots, thin: Dots, pattern: Pattern) -> (Grid, Tally) {
-  var filter = Filter(page.width, page.height, Style { shape: Shape { rim, thin }, pattern })
+fn filtered(page: Grid, rim: Dots, pattern: Pattern) -> (Grid, Tally) {
+  var filter = Filter(page.width, page.height, Style { rim, pattern })
   var rows = List<List<u8>>()
   for y in 0..page.height { filter.push(page.packed_row(y), row => rows.push(copy row)) }
 
@@ -22,7 +22,7 @@ test "a banner keeps its rim, and a border around a white letter" {
     ################
     ################
     """)
-  (output, tally) = filtered(banner, 1, 2, :quarter)
+  (output, tally) = filtered(banner, 1, :quarter)
   expect output == picture("""
     ################
     #.#...#...#...##
@@ -37,16 +37,11 @@ test "a banner keeps its rim, and a border around a white letter" {
   expect tally == Tally { black: 140, removed: 59 }
 }
 
-test "a page and its saving are the model's" (
-  sketch: Sketch,
-  rim: SmallRim,
-  thin: SmallThin,
-  pattern: Pattern,
-) {
+test "a page and its saving are the model's" (sketch: Sketch, rim: SmallRim, pattern: Pattern) {
   page = sketch.draw()
-  expected = page.hollowed(rim, thin, pattern)
+  expected = page.hollowed(rim, pattern)
   black = page.black_count()
-  expect filtered(page, rim, thin, pattern)
+  expect filtered(page, rim, pattern)
     == (expected, Tally { black, removed: black - expected.black_count() })
 }
 
@@ -54,47 +49,47 @@ test "solid pages of the sizes around a square's side, and around a word" {
   for width in [1, 4, 5, 6, 63, 64, 65, 128] {
     for height in 1..=11 {
       page = grid_of(width, height, (_, _) => true)
-      expect filtered(page, 1, 4, :blank).0 == page.hollowed(1, 4, :blank)
+      expect filtered(page, 2, :blank).0 == page.hollowed(2, :blank)
     }
   }
 }
 
 // The next two tests are about harm to a page, and don't depend on the model's rule.
-test "no dot is added, and none near white is lost" (
-  sketch: Sketch,
-  rim: SmallRim,
-  thin: SmallThin,
-) {
+test "around each white dot, nothing changes" (sketch: Sketch, rim: SmallRim) {
   page = sketch.draw()
-  (output, _) = filtered(page, rim, thin, :blank)
-  for y in 0..page.height {
-    for x in 0..page.width {
-      if output.is_black(x, y) != page.is_black(x, y) {
-        expect page.is_solid(x - rim, y - rim, 2 * rim + 1)
+  (output, _) = filtered(page, rim, :blank)
+  for y in -1..=page.height {
+    for x in -1..=page.width {
+      if page.is_black(x, y) { continue }
+      for near_y in y - rim..=y + rim {
+        for near_x in x - rim..=x + rim {
+          expect output.is_black(near_x, near_y) == page.is_black(near_x, near_y)
+        }
       }
     }
   }
 }
 
-test "thin strokes are untouched, even where they cross" (rim: SmallRim, thin: SmallThin) {
-  mesh = grid_of(80, 40, (x, y) => x % 29 < thin or y % 19 < thin)
-  slanted = grid_of(80, 40, (x, y) => (x + y) % 30 < 2 * thin)
-  for page in [mesh, slanted] {
-    expect filtered(page, rim, thin, :blank) == (page, Tally { black: page.black_count() })
+test "thin strokes are untouched, even where they cross" {
+  for rim in 1..=6 {
+    mesh = grid_of(80, 40, (x, y) => x % 29 < 2 * rim or y % 19 < 2 * rim)
+    slanted = grid_of(80, 40, (x, y) => (x + y) % 30 < 4 * rim)
+    for page in [mesh, slanted] {
+      expect filtered(page, rim, :blank) == (page, Tally { black: page.black_count() })
+    }
   }
 }
 
-test "the largest settings leave a page alone" {
+test "the widest rim leaves a page alone" {
   page = grid_of(9, 9, (_, _) => true)
-  largest = (1 << 31) - 1
-  expect filtered(page, largest, largest, :blank) == (page, Tally { black: 81 })
+  expect filtered(page, (1 << 31) - 1, :blank) == (page, Tally { black: 81 })
 }
 
 test "a row comes out as soon as the rows that decide it are in" {
-  var filter = Filter(64, 100, Style { shape: Shape { rim: 4, thin: 24 }, pattern: :half })
+  var filter = Filter(64, 100, Style { rim: 10, pattern: :half })
   var rows_out = 0
   for rows_in in 1..=100 {
     filter.push([u8(0xff); 8], _ => { rows_out += 1 })
-    expect rows_out == if rows_in == 100 { 100 } else { max(rows_in - 20, 0) }
+    expect rows_out == if rows_in == 100 { 100 } else { max(rows_in - 10, 0) }
   }
 }

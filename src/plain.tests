@@ -20,37 +20,23 @@ pub fn Grid.is_black(self, x: Int, y: Int) -> Bool {
   0 <= x < @width and 0 <= y < @height and @dots[y * @width + x]
 }
 
-pub fn Grid.is_solid(self, left: Int, top: Int, side: Int) -> Bool {
-  for y in top..top + side {
-    for x in left..left + side {
-      if not @is_black(x, y) { return false }
+// Whether a dot is black, and has no white within the rim distance.
+pub fn Grid.is_deep(self, x: Int, y: Int, rim: Int) -> Bool {
+  for near_y in y - rim..=y + rim {
+    for near_x in x - rim..=x + rim {
+      if not @is_black(near_x, near_y) { return false }
     }
   }
 
   true
 }
 
-// Tries every place for a solid square that's thicker than a thin stroke and than two rims, and
-// marks the dots that are further than the rim from the square's outside.
-pub fn Grid.interior(self, rim: Int, thin: Int) -> Grid {
-  var side = 1
-  while side <= thin or side <= rim + rim { side += 1 }
-
-  var marked = grid_of(@width, @height, (_, _) => false)
-  for top in 0..@height {
-    for left in 0..@width {
-      if not @is_solid(left, top, side) { continue }
-      for y in top + rim..top + side - rim {
-        for x in left + rim..left + side - rim { marked.dots[y * @width + x] = true }
-      }
-    }
-  }
-
-  marked
+pub fn Grid.interior(self, rim: Int) -> Grid {
+  grid_of(@width, @height, (x, y) => @is_deep(x, y, rim))
 }
 
-pub fn Grid.hollowed(self, rim: Int, thin: Int, pattern: Pattern) -> Grid {
-  inside = @interior(rim, thin)
+pub fn Grid.hollowed(self, rim: Int, pattern: Pattern) -> Grid {
+  inside = @interior(rim)
   grid_of(@width, @height, (x, y) => {
     @is_black(x, y) and (not inside.is_black(x, y) or is_in_pattern(pattern, x, y))
   })
@@ -104,5 +90,4 @@ fn Sketch.covers(self, patch: Patch, max_side: Int, x: Int, y: Int) -> Bool {
   0 <= across <= Int(patch.width) % max_side and 0 <= down <= Int(patch.height) % max_side
 }
 
-pub type SmallRim = Int where 1 <= it <= 4
-pub type SmallThin = Int where 1 <= it <= 12
+pub type SmallRim = Int where 1 <= it <= 6

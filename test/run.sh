@@ -20,7 +20,7 @@ expect_text() {
 
 printf 'P4\n8 4\n\377\377\377\377' > in
 printf 'P4\n8 4\n\377\201\201\377' > expected
-expect_exit 0 "$PROGRAM" --rim 1 --thin 2 --pattern blank in
+expect_exit 0 "$PROGRAM" --rim 1 --pattern blank in
 cmp expected out
 expect_text err 'total for 1 page: saved 12 of 32 black dots (37.5%)'
 
