@@ -1,4 +1,4 @@
-// hollow [FILE]
+// hollow [options] [FILE]
 //
 // Reads PBM pages, and writes them with their heavy black areas hollowed out. The report of
 // the dots saved goes to standard error.
@@ -15,19 +15,25 @@ import ./units { Dots }
 // Strokes up to two rims thick are untouched. The default rim suits 600 dots per inch.
 data Options {
   file: cli.FileOrDash?,        // the pages to read, in place of standard input
+  out: cli.FileOrDash?,         // where to write them, in place of standard output
   rim: Dots = 10,               // keep black dots that are this close to white
   pattern: Pattern = :quarter,  // how much ink stays inside
 }
 
 Options is cli.Cli {
-  file as "FILE", rim as "-r --rim DOTS", pattern as "-p --pattern"
+  file as "FILE", out as "-o --out", rim as "-r --rim DOTS", pattern as "-p --pattern"
 }
 
 fn run(options: Options) {
+  // The removed dots can't be put back, so the original has to survive.
+  if options.file?.path() is some(source) and options.out?.path() is some(target) {
+    if io.is_same_file(source, target) { fail cli.invalid("hollow", "--out is the input file") }
+  }
+
   style = Style { rim: options.rim, pattern: options.pattern }
   var input = io.reader_or_stdin(options.file?.path())
   var totals = Totals {}
-  io.with_stdout(write => {
+  io.save_or_print(options.out?.path(), write => {
     totals = job.filter_pages(edit input, style, write, (number, tally) => {
       io.print_error(report.page_line(number, tally))
     })
@@ -42,6 +48,7 @@ fn main() -> u8 {
   run(options) catch failure {
     return match failure {
       BadPage(bad) => io.report(1, "hollow: page {bad.number}: {bad.damage.message}")
+      cli.Error(e) => cli.report(e)
       io.Error(e) => io.report(2, "hollow: {e}")
     }
   }

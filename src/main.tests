@@ -1,5 +1,8 @@
 // These tests run the real main on a simulated machine.
-import server/scenarios { CommandResult, becomes_true, run_command, start_command, write_file }
+import server/scenarios {
+  CommandResult, becomes_true, check_all_or_nothing, read_file_bytes, run_command, start_command,
+  write_file,
+}
 import ./plain { Grid, Sketch, SmallRim, grid_of }
 
 fn with_tool(scene: fn()) { scenarios.run(main, autostart: false, scene) }
@@ -130,6 +133,37 @@ test "a wrong command line or a missing file exits with 2" with scenarios {
 
     expect run_command("x")
       == CommandResult { exit_code: 2, stderr: "hollow: \"x\": no such file or folder\n" }
+  })
+}
+
+test "--out gets the pages, and the input is never overwritten" with scenarios {
+  page = solid(30, 30)
+  expected = model_outcome([page], 10, :quarter)
+  with_tool(() => {
+    write_file("in.pbm", page.pbm())
+    expect hollow("in.pbm -o out.pbm") == Outcome { stderr: expected.stderr }
+    expect read_file_bytes("out.pbm") == expected.stdout
+    expect hollow("in.pbm -o -") == expected
+
+    expect hollow("in.pbm --out ./in.pbm")
+      == Outcome { exit_code: 2, stderr: "hollow: --out is the input file (see --help)\n" }
+    expect read_file_bytes("in.pbm") == page.pbm()
+  })
+}
+
+test "a damaged job leaves --out as it was" with scenarios {
+  with_tool(() => {
+    write_file("out.pbm", "earlier")
+    expect hollow("-o out.pbm", concat([solid(30, 30).pbm(), "P4 8 2 x"])).exit_code == 1
+    expect read_file_bytes("out.pbm") == "earlier".bytes
+  })
+}
+
+test "whatever fails, --out is the old file or the whole new one" with scenarios {
+  with_tool(() => {
+    write_file("in.pbm", solid(30, 30).pbm())
+    write_file("out.pbm", "earlier")
+    check_all_or_nothing("in.pbm -o out.pbm")
   })
 }
 
