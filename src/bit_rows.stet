@@ -8,18 +8,26 @@ type Step = Int where 0 <= it < 64
 
 // Keeps a dot only if it's the left end of `length` black dots in a row.
 // Each pass combines two runs that touch or overlap, which doubles the length that's been checked,
-// so a length of 32 takes five passes.
-pub simd fn keep_run_starts(edit row: [u64], length: Size) {
+// so a length of 32 takes five passes. It stops early and returns false once no dot is left.
+pub simd fn keep_run_starts(edit row: [u64], length: Size) -> Bool {
   require not row.is_empty()
 
   last = row.size - 1
   var checked = 1
   while checked < length {
     step: Step = min(min(checked, length - checked), 63)
-    for i in 0..last { row[i] &= dots_from(row[i], row[i + 1], step) }
+    var remaining = u64(0)
+    for i in 0..last {
+      row[i] &= dots_from(row[i], row[i + 1], step)
+      remaining |= row[i]
+    }
+
     row[last] &= dots_from(row[last], 0, step)
+    if remaining | row[last] == 0 { return false }
     checked += step
   }
+
+  true
 }
 
 // Writes `row` to `shifted`, with each dot `distance` further to the right.

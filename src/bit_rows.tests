@@ -15,15 +15,16 @@ fn black_count(row: [u64], from: Int, length: Int) -> Int {
 
 fn check_runs(row: [u64], length: Length) {
   var starts = copy row
-  keep_run_starts(edit starts, length)
+  if not keep_run_starts(edit starts, length) { expect starts.all(word => word == 0) }
   expect dots_of(starts)
     == List.filled_by(64 * row.size, x => black_count(row, x, length) == length)
 }
 
 test "a run that crosses two words, worked by hand" {
   var row: List<u64> = [0b111, 0b11 << 62]
-  keep_run_starts(edit row, 4)
+  expect keep_run_starts(edit row, 4)
   expect row == [0b110, 0]
+  expect not keep_run_starts(edit row, 3)
 }
 
 test "runs agree with a count of single dots" (row: Row, length: Length) { check_runs(row, length) }

@@ -19,10 +19,12 @@ pub fn Finder.new(rim: Dots, words: Size) -> Finder {
 }
 
 // Takes a page's next row, and writes to `interior` the interior of the row that's `rim` above it.
-pub fn Finder.push(edit self, row: [u64], edit interior: [u64]) {
+// Most rows have none, and then it returns false and writes nothing.
+pub fn Finder.push(edit self, row: [u64], edit interior: [u64]) -> Bool {
   @window.push(row, edit @columns)
-  bit_rows.keep_run_starts(edit @columns, square_side(@rim))
+  if not bit_rows.keep_run_starts(edit @columns, square_side(@rim)) { return false }
 
   // Each square is marked at its left side, so move the marks to the centers.
   bit_rows.shift_right(@columns, @rim, edit interior)
+  true
 }

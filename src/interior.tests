@@ -9,7 +9,7 @@ fn found_interior(page: Grid, rim: Dots) -> Grid {
       if page.is_black(x, y) { row[x / 64] |= u64(1) << (63 - x % 64) }
     }
 
-    finder.push(row, edit mask)
+    if not finder.push(row, edit mask) { mask.fill(0) }
     if y >= rim { masks.push(mask) }
   }
 

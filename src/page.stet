@@ -21,7 +21,7 @@ pub type Filter {
   rows_taken: Size = 0,
   pub readonly tally: Tally = Tally {},
 
-  mask: List<u64>,   // The interior of the row that's going out. With no finder, it stays empty.
+  mask: List<u64>,   // The interior of the row that's going out, if it has one.
   packed: List<u8>,  // That row's bytes.
 }
 
@@ -66,13 +66,20 @@ fn Filter.delay(self) -> Size { @waiting.size - 1 }
 
 // Shows the finder row `newest`, and emits the row that was waiting for it.
 fn Filter.advance<E>(edit self, newest: Size, emit: fn([u8]) fails E) {
-  if edit @finder is some(finder) { finder.push(@waiting[newest % @waiting.size], edit @mask) }
+  has_interior = if edit @finder is some(finder) {
+    finder.push(@waiting[newest % @waiting.size], edit @mask)
+  } else {
+    false
+  }
 
   y = newest - @delay()
   if y < 0 { return }
 
   edit words = @waiting[y % @waiting.size]
-  @tally.removed += lighten(edit words, @mask, @pattern.kept_in_row(y))
+  if has_interior {
+    @tally.removed += lighten(edit words, @mask, @pattern.kept_in_row(y))
+  }
+
   packing.to_bytes(words, edit @packed)
   emit(@packed)
 }
