@@ -33,3 +33,14 @@ expect_text err 'no such file or folder'
 
 expect_exit 0 "$PROGRAM" --help
 expect_text out usage
+
+# The program's limits let it read and write the files that it's given.
+expect_exit 0 "$PROGRAM" -r 1 -p blank in --out saved
+cmp expected saved
+
+# Output that was lost is a failure, and gets no total.
+if [ -w /dev/full ]; then
+  expect_exit 2 sh -c '"$PROGRAM" in > /dev/full'
+  expect_text err 'the disk is full'
+  if grep total err; then exit 1; fi
+fi

@@ -1,0 +1,105 @@
+#!/usr/bin/env python3
+# Runs full-size pages through the built program, $PROGRAM, which tries its real vector code. The
+# expected pages are worked out here, with each row as one big number.
+import os
+import random
+import subprocess
+import threading
+
+PROGRAM = os.environ["PROGRAM"]
+PATTERNS = {
+    "half": lambda x, y: (x + y) % 2 == 0,
+    "quarter": lambda x, y: (x + 2 * y) % 4 == 0,
+    "eighth": lambda x, y: y % 2 == 0 and (x + y) % 4 == 0,
+    "blank": lambda x, y: False,
+}
+
+
+def draw(width, height, rng):
+    """Returns rows with large black patches, some slanted, and small white ones over them."""
+    rows = [0] * height
+    for count, max_side, is_black in [(60, max(width, height) // 4, True), (400, 40, False)]:
+        for _ in range(count):
+            left, top, slant = rng.randrange(width), rng.randrange(height), rng.randrange(2)
+            patch = ((1 << rng.randint(1, max_side)) - 1) << left
+            for y in range(top, min(top + rng.randint(1, max_side), height)):
+                rows[y] = rows[y] | patch if is_black else rows[y] & ~patch
+                patch >>= slant
+    return [row & ((1 << width) - 1) for row in rows]
+
+
+def hollowed(rows, width, rim, pattern):
+    tile = [
+        int("".join("01"[PATTERNS[pattern](x, y)] for x in range(width)), 2) for y in range(4)
+    ]
+    output = list(rows)
+    for y in range(rim, len(rows) - rim):
+        columns = rows[y]
+        for near in rows[y - rim : y + rim + 1]:
+            columns &= near
+        deep = columns
+        for distance in range(1, rim + 1):
+            deep &= (columns << distance) & (columns >> distance)
+        output[y] &= ~deep | tile[y % 4]
+    return output
+
+
+def pbm(rows, width):
+    packed = ((row << -width % 8).to_bytes((width + 7) // 8, "big") for row in rows)
+    return b"P4\n%d %d\n" % (width, len(rows)) + b"".join(packed)
+
+
+def black_dots(rows):
+    return sum(bin(row).count("1") for row in rows)
+
+
+def check_page(width, height, rim, pattern):
+    rows = draw(width, height, random.Random(width))
+    expected = hollowed(rows, width, rim, pattern)
+    saved = black_dots(rows) - black_dots(expected)
+    assert saved > 0, "the page has nothing to hollow"
+
+    command = [PROGRAM, "--rim", str(rim), "--pattern", pattern]
+    run = subprocess.run(command, input=pbm(rows, width), capture_output=True, check=True)
+    assert run.stdout == pbm(expected, width), f"wrong dots for {width} by {height}"
+    assert f"saved {saved:,} of {black_dots(rows):,} black" in run.stderr.decode(), run.stderr
+
+
+def check_long_roll():
+    """Pipes in a solid page of 1 GB, which has more dots than 32 bits can count."""
+    width, height = 8000, 1_000_000
+    header = b"P4\n%d %d\n" % (width, height)
+    pipe = subprocess.PIPE
+    process = subprocess.Popen([PROGRAM, "-p", "blank"], stdin=pipe, stdout=pipe, stderr=pipe)
+
+    def feed():
+        process.stdin.write(header)
+        for _ in range(height // 1000):
+            process.stdin.write(b"\xff" * (width // 8 * 1000))
+        process.stdin.flush()
+
+    feeder = threading.Thread(target=feed, daemon=True)
+    feeder.start()
+    bytes_left = len(header) + width // 8 * height
+    while bytes_left > 0:
+        chunk = process.stdout.read(min(bytes_left, 1 << 20))
+        assert chunk, "the output ended early"
+        bytes_left -= len(chunk)
+    feeder.join()
+
+    # Its input is still open, so it's still running, and Linux can say how much memory it has used.
+    if os.path.exists("/proc/self/status"):
+        with open(f"/proc/{process.pid}/status") as status:
+            peak_kb = next(int(line.split()[1]) for line in status if line.startswith("VmHWM"))
+        assert peak_kb < 20_000, f"it used {peak_kb} KB"
+
+    extra, report = process.communicate()
+    assert process.returncode == 0 and extra == b""
+    assert f"saved {(width - 20) * (height - 20):,} of {width * height:,}" in report.decode()
+
+
+check_page(4960, 7016, 10, "quarter")  # A4 at 600 dots per inch
+check_page(2550, 3300, 5, "half")  # Letter at 300
+check_page(14031, 19843, 20, "eighth")  # A3 at 1,200
+check_page(2049, 1500, 70, "blank")  # A rim that's wider than a word
+check_long_roll()
