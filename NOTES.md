@@ -19,3 +19,16 @@
 5. The reported saving is the exact number of dots removed.
 6. A job of any length goes through in the memory of a few rows.
 7. A damaged or incomplete job is never passed off as finished.
+
+## Other rules
+- A page's sides, and the rim, are from 1 to 2,147,483,647 dots. That's Netpbm's limit for a side.
+- A comment in a header counts as one space, even right after the height.
+- White space may come before, between and after pages. Anything else there is damage, and so is
+  input with no pages. PBM has no page count, so a job that's cut exactly between pages looks whole.
+- The output has plain headers with no comments. The spare bits that end a row aren't dots: they're
+  never counted, and are written as white.
+- Pages don't affect each other, and the pattern starts again at each one's top left corner.
+- A page's line in the report comes as that page ends. The total comes only after all the output has
+  been written, so a job that fails has none. Rows that have gone to standard output stay there.
+- A percentage is rounded down, and is left out if there were no black dots.
+- If the output's reader goes away, the program ends quietly with 141.
