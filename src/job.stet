@@ -1,6 +1,7 @@
 // Runs a stream of PBM pages through the filter.
 
 import io
+import ./input { Input }
 import ./packing
 import ./page { Filter, Style, Tally }
 import ./pbm { Damage, Header, HeaderParser }
@@ -11,7 +12,7 @@ pub data Totals { pages: Int = 0, tally: Tally = Tally {} }
 
 // Calls `on_page` with each page's number and tally, once all of its rows have gone to `write`.
 pub fn filter_pages(
-  edit input: io.Reader,
+  edit input: Input,
   style: Style,
   write: fn([u8]) fails io.Error,
   on_page: fn(Int, Tally),
@@ -35,9 +36,9 @@ pub fn filter_pages(
 }
 
 // Returns none if the input ends between pages.
-fn read_header(edit input: io.Reader) -> Header? {
+fn read_header(edit input: Input) -> Header? {
   var parser = HeaderParser()
-  while input.fill(1) > 0 {
+  while input.fill(1) {
     byte = input.buffered()[0]
     input.skip(1)
     if parser.push(byte) is some(header) { return header }
@@ -48,7 +49,7 @@ fn read_header(edit input: io.Reader) -> Header? {
 }
 
 fn filter_page(
-  edit input: io.Reader,
+  edit input: Input,
   header: Header,
   style: Style,
   write: fn([u8]) fails io.Error,
@@ -60,15 +61,22 @@ fn filter_page(
   var filter = Filter(header.width, header.height, style)
 
   write(header.text())
-  for _ in 0..header.height {
+  var finished = List<u8>()
+  for y in 0..header.height {
     buffer_row(edit input, row_size)
-    filter.push(input.buffered()[..row_size], write)
+    filter.push(input.buffered()[..row_size], row => finished.extend(row))
     input.skip(row_size)
+
+    // Rows go out together, but none is held back while the input is waited for.
+    if y == header.height - 1 or input.buffered().size < row_size {
+      write(finished)
+      finished.clear()
+    }
   }
 
   filter.tally
 }
 
-fn buffer_row(edit input: io.Reader, row_size: Size) {
-  if input.fill(row_size) < row_size { fail Damage.cut_short }
+fn buffer_row(edit input: Input, row_size: Size) {
+  if not input.fill(row_size) { fail Damage.cut_short }
 }

@@ -5,6 +5,7 @@
 
 import cli
 import io
+import ./input { Input }
 import ./job { BadPage, Totals }
 import ./page { Style }
 import ./pattern { Pattern }
@@ -31,7 +32,7 @@ fn run(options: Options) {
   }
 
   style = Style { rim: options.rim, pattern: options.pattern }
-  var input = io.reader_or_stdin(options.file?.path())
+  var input = Input.open(options.file?.path())
   var totals = Totals {}
   io.save_or_print(options.out?.path(), write => {
     totals = job.filter_pages(edit input, style, write, (number, tally) => {

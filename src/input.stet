@@ -1,0 +1,101 @@
+// Reads a file or standard input in large pieces, into a buffer whose bytes can be edited in place.
+// An io.Reader stops at 64 KB a piece, and only lets its bytes be read.
+
+import io
+
+// This is as much as a pipe holds, and it fits in a core's own cache.
+pub const piece_size = 256 * 1024
+
+const stdin_name = "standard input"
+
+pub type Input {
+  file: io.File?,  // This is none for a standard input that has to be read in order.
+
+  // A regular file is read up to the size that it had at first, so a job that grows still ends.
+  file_size: Size?,
+  bytes_read: Size = 0,
+
+  buffer: List<u8>,
+  start: Size = 0,
+  end: Size = 0,
+}
+
+// Reads standard input if there's no path.
+pub fn Input.open(path: Path?, buffer_size: Size = piece_size) -> Input {
+  require buffer_size > 0
+
+  file = if path is some(named) { some(io.open(named)) } else { io.open_stdin() }
+  file_size = if file is some(opened) { known_size(opened) } else { none }
+  Input { file, file_size, buffer: List.filled(buffer_size, u8(0)) }
+}
+
+// The files in /proc give 0 as their size, whatever they hold.
+fn known_size(file: io.File) -> Size? {
+  stat = file.stat()
+  if stat.kind is :file and stat.size > 0 { Size(stat.size) } else { none }
+}
+
+// The bytes that have been read, and not yet skipped.
+pub fn Input.buffered(self) -> edit [u8] { @buffer[@start..@end] }
+
+pub fn Input.skip(edit self, count: Size) {
+  require count <= @end - @start
+
+  @start += count
+}
+
+// Waits until at least `count` bytes are buffered. Returns false if the input ends first.
+pub fn Input.fill(edit self, count: Size) -> Bool {
+  while @end - @start < count {
+    @make_room(count)
+    arrived = @read_piece()
+    if arrived == 0 { return false }
+    @end += arrived
+    @bytes_read += arrived
+  }
+
+  true
+}
+
+fn Input.make_room(edit self, wanted: Size) {
+  // Bytes are moved to the front when that's cheap for the room that it makes, or is needed.
+  held = @end - @start
+  if @start > 0 and (held <= @start or @end == @buffer.size) {
+    @buffer.copy_items(@start, 0, held)
+    (@start, @end) = (0, held)
+  }
+
+  // The buffer only grows as bytes really come, so a false header can't use up the memory.
+  roomy = min(wanted + wanted / 4, 2 * held)
+  if roomy > @buffer.size { @buffer.grow_to(roomy, 0) }
+}
+
+// Returns how many bytes arrived, which is 0 at the end of the input.
+fn Input.read_piece(edit self) -> Size {
+  edit room = @buffer[@end..]
+  file = @file else return read_stdin(edit room)
+  size = @file_size else return read_stream(file, @bytes_read, edit room)
+  if @bytes_read == size { return 0 }
+
+  count = file.read_at(@bytes_read, edit room[..min(room.size, size - @bytes_read)])
+  if count == 0 and file.size() < size { fail file.error(:busy) }
+  count
+}
+
+// File.read_at would wait for a named pipe to fill all of `into`.
+fn read_stream(file: io.File, at: Size, edit into: [u8]) -> Size {
+  match Disk.read_at_yielding(file.handle, at, edit into) {
+    :ok(count) => count
+    :failed(reason) => fail file.error(reason)
+    else => fail file.error(:busy)
+  }
+}
+
+fn read_stdin(edit into: [u8]) -> Size {
+  match Stdin.read_into(edit into) {
+    :ok(count) => count
+    :closed => 0
+    :failed(reason) => fail io.Error { path: stdin_name, reason }
+    else => fail io.Error { path: stdin_name, reason: :busy }
+  }
+}
