@@ -1,46 +1,57 @@
-type Row = List<u64> where 1 <= it.size <= 4
-type Length = Int where 1 <= it <= 200
+type Row = List<u8> where 4 <= it.size <= 80
+type Reach = Int where 0 <= it <= 15
 
-fn is_black(row: [u64], x: Int) -> Bool {
-  0 <= x < 64 * row.size and (row[x / 64] >> (63 - x % 64)) & 1 == 1
+fn is_black(row: [u8], x: Int) -> Bool {
+  0 <= x < 8 * row.size and (row[x / 8] >> (7 - x % 8)) & 1 == 1
 }
 
-fn dots_of(row: [u64]) -> List<Bool> { List.filled_by(64 * row.size, x => is_black(row, x)) }
+fn is_center(row: [u8], x: Int, reach: Int) -> Bool {
+  for near in x - reach..=x + reach {
+    if not is_black(row, near) { return false }
+  }
 
-fn black_count(row: [u64], from: Int, length: Int) -> Int {
-  var count = 0
-  for x in from..from + length { count += Int(is_black(row, x)) }
-  count
+  true
 }
 
-fn check_runs(row: [u64], length: Length) {
-  var starts = copy row
-  if not keep_run_starts(edit starts, length) { expect starts.all(word => word == 0) }
-  expect dots_of(starts)
-    == List.filled_by(64 * row.size, x => black_count(row, x, length) == length)
+fn check_runs(row: [u8], reach: Size) {
+  var runs = Runs(reach, row.size)
+
+  // An earlier search has to leave no trace.
+  runs.row().fill(0xff)
+  expect runs.search()
+
+  runs.row().copy_from(row)
+  expected = List.filled_by(8 * row.size, x => is_center(row, x, reach))
+  expect runs.search() == expected.has(true)
+  expect List.filled_by(8 * row.size, x => is_black(runs.centers(), x)) == expected
 }
 
 test "a run that crosses two words, worked by hand" {
-  var row: List<u64> = [0b111, 0b11 << 62]
-  expect keep_run_starts(edit row, 4)
-  expect row == [0b110, 0]
-  expect not keep_run_starts(edit row, 3)
+  row: List<u8> = [0, 0, 0, 0, 0, 0, 0, 0b0000_1111, 0b1100_0000]
+  var runs = Runs(2, row.size), longer_runs = Runs(3, row.size)
+  runs.row().copy_from(row)
+  longer_runs.row().copy_from(row)
+  expect runs.search()
+  expect runs.centers() == [0, 0, 0, 0, 0, 0, 0, 0b0000_0011, 0]
+  expect not longer_runs.search()
 }
 
-test "runs agree with a count of single dots" (row: Row, length: Length) { check_runs(row, length) }
+test "centers agree with a look at single dots" (row: Row, reach: Reach) { check_runs(row, reach) }
 
-// Generated words seldom have long runs.
-test "every length, on long runs" {
-  all_black = u64.max_value()
-  for length in 1..=200 {
-    check_runs([0xff, all_black, all_black, all_black <<% 20], length)
+// Generated bytes seldom have long runs.
+test "every reach, on long runs" {
+  for reach in 0..=100 {
+    check_runs(concat([[0, 0x07], List.filled(22, u8(0xff)), [0xf0, 0]]), reach)
+    check_runs(List.filled(26, u8(0xff)), reach)
   }
 }
 
-test "a shift moves every dot by its distance" (row: Row) {
-  var shifted = List.filled(row.size, u64.max_value())
-  for distance in 0..64 * row.size {
-    shift_right(row, distance, edit shifted)
-    expect dots_of(shifted) == List.filled_by(64 * row.size, x => is_black(row, x - distance))
+test "one white dot is never missed, wherever it is in a word" {
+  for reach in [1, 4, 5, 10, 13, 14, 21, 22, 46] {
+    for x in 64..128 {
+      var row = List.filled(24, u8(0xff))
+      row[x / 8] ^= u8(0x80) >> (x % 8)
+      check_runs(row, reach)
+    }
   }
 }

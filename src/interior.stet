@@ -3,28 +3,51 @@
 // Such a dot is the center of a solid black square. A square is solid if each of its columns is, so
 // the rows are combined first, and then the columns.
 
-import ./bit_rows
+import cpu/simd512
+import ./bit_rows { Runs }
 import ./units { Dots }
 import ./window { Window }
 
 // The side of that square. A stroke that's thinner than this has no interior.
 pub fn square_side(rim: Dots) -> Size { 2 * rim + 1 }
 
-pub type Finder { rim: Dots, window: Window, columns: List<u64> }
+// `has_interior` is always the result of a search of the row that's in `runs`.
+pub type Finder { window: Window, runs: Runs, has_interior: Bool = false }
 
-pub fn Finder.new(rim: Dots, words: Size) -> Finder {
-  require square_side(rim) <= 64 * words
+pub fn Finder.new(rim: Dots, row_size: Size) -> Finder {
+  require square_side(rim) <= 8 * row_size
 
-  Finder { rim, window: Window(square_side(rim), words), columns: List.filled(words, u64(0)) }
+  Finder { window: Window(square_side(rim), row_size), runs: Runs(rim, row_size) }
 }
 
-// Takes a page's next row, and writes to `interior` the interior of the row that's `rim` above it.
-// Most rows have none, and then it returns false and writes nothing.
-pub fn Finder.push(edit self, row: [u64], edit interior: [u64]) -> Bool {
-  @window.push(row, edit @columns)
-  if not bit_rows.keep_run_starts(edit @columns, square_side(@rim)) { return false }
+// Takes a page's next row, and returns whether the row that's `rim` above it has an interior.
+pub fn Finder.push(edit self, row: [u8]) -> Bool {
+  // Down a plain stretch of a banner, each row's interior is the same as the last.
+  if @window.push(row, edit @runs.row()) { @has_interior = @runs.search() }
+  @has_interior
+}
 
-  // Each square is marked at its left side, so move the marks to the centers.
-  bit_rows.shift_right(@columns, @rim, edit interior)
-  true
+// The interior that was found by the `push` just before this call.
+pub fn Finder.interior(self) -> [u8] { @runs.centers() }
+
+// Whether these rows are all black along some stretch that's as wide as a square. If they aren't,
+// no solid square crosses all three.
+pub fn Finder.could_share_square(edit self, top: [u8], middle: [u8], bottom: [u8]) -> Bool {
+  if overlap(top, middle, bottom, edit @runs.row()) { @has_interior = @runs.search() }
+  @has_interior
+}
+
+// Writes to `columns` the dots that are black in all three rows. Returns whether that changed it.
+simd fn overlap(top: [u8], middle: [u8], bottom: [u8], edit columns: [u8]) -> Bool {
+  require top.size == columns.size, middle.size == columns.size, bottom.size == columns.size
+
+  simd512.enable()
+  var changes = u8(0)
+  for i in 0..columns.size {
+    solid = top[i] & middle[i] & bottom[i]
+    changes |= columns[i] ^ solid
+    columns[i] = solid
+  }
+
+  changes != 0
 }

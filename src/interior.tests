@@ -1,19 +1,16 @@
 import ./plain { Grid, Sketch, SmallRim, grid_of, picture }
 
 fn found_interior(page: Grid, rim: Dots) -> Grid {
-  words = page.width.ceil_div(64)
-  var finder = Finder(rim, words), masks = List<List<u64>>()
+  // A row has to be as wide as a square, so the page gets more white on its right.
+  paper = grid_of(max(page.width, 2 * rim + 1), page.height, (x, y) => page.is_black(x, y))
+  var finder = Finder(rim, paper.width.ceil_div(8)), masks = List<List<u8>>()
   for y in 0..page.height + rim {
-    var row = List.filled(words, u64(0)), mask = List.filled(words, u64.max_value())
-    for x in 0..page.width {
-      if page.is_black(x, y) { row[x / 64] |= u64(1) << (63 - x % 64) }
-    }
-
-    if not finder.push(row, edit mask) { mask.fill(0) }
-    if y >= rim { masks.push(mask) }
+    has_interior = finder.push(paper.packed_row(y))
+    expect has_interior == finder.interior().any(byte => byte != 0)
+    if y >= rim { masks.push(copy finder.interior()) }
   }
 
-  grid_of(page.width, page.height, (x, y) => (masks[y][x / 64] >> (63 - x % 64)) & 1 == 1)
+  grid_of(page.width, page.height, (x, y) => (masks[y][x / 8] >> (7 - x % 8)) & 1 == 1)
 }
 
 test "only what's thicker than two rims has an interior, worked by hand" {
@@ -52,4 +49,10 @@ test "squares and rims that are wider than a word" {
     expect found == page.interior(rim)
     expect found.dots.has(true)
   }
+}
+
+test "three rows share a square only where they all have a run as wide as one" {
+  var finder = Finder(1, 1)
+  expect finder.could_share_square([0b0111_1000], [0b0011_1100], [0b1011_1011])
+  expect not finder.could_share_square([0b0111_1000], [0b0011_1100], [0b0001_1110])
 }

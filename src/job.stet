@@ -54,29 +54,16 @@ fn filter_page(
   style: Style,
   write: fn([u8]) fails io.Error,
 ) -> Tally {
-  row_size = packing.byte_count(header.width)
-
   // The window isn't made until a row has really come, so a false width can't use up the memory.
-  buffer_row(edit input, row_size)
+  if not input.fill(packing.byte_count(header.width)) { fail Damage.cut_short }
   var filter = Filter(header.width, header.height, style)
 
   write(header.text())
-  var finished = List<u8>()
-  for y in 0..header.height {
-    buffer_row(edit input, row_size)
-    filter.push(input.buffered()[..row_size], row => finished.extend(row))
-    input.skip(row_size)
-
-    // Rows go out together, but none is held back while the input is waited for.
-    if y == header.height - 1 or input.buffered().size < row_size {
-      write(finished)
-      finished.clear()
-    }
+  while not filter.is_done() {
+    if not input.fill(filter.bytes_needed()) { fail Damage.cut_short }
+    used = filter.push(edit input.buffered(), write)
+    input.skip(used)
   }
 
   filter.tally
-}
-
-fn buffer_row(edit input: Input, row_size: Size) {
-  if not input.fill(row_size) { fail Damage.cut_short }
 }

@@ -1,4 +1,4 @@
-// Filters one page, a row at a time.
+// Filters one page in the buffer that its rows were read into, so most rows are never copied.
 
 import ./interior { Finder, square_side }
 import ./packing
@@ -13,73 +13,91 @@ pub data Tally { black: Int = 0, removed: Int = 0 }
 pub type Filter {
   width: Dots,
   height: Dots,
-  pattern: Pattern,
+  style: Style,
   finder: Finder?,  // This is none if the page is too small to have a heavy area.
 
-  // Rows wait here until their interior is known. Row y is at `y % waiting.size`.
-  waiting: List<List<u64>>,
-  rows_taken: Size = 0,
-  pub readonly tally: Tally = Tally {},
+  // These count rows from the top of the page.
+  taken: Size = 0,      // The rows that have come in.
+  finished: Size = 0,   // The rows that have gone out.
+  searched: Size,       // The rows that have been hollowed, or are known to have no interior.
+  heavy_end: Size = 0,  // Where the latest stretch that could have an interior ends.
 
-  mask: List<u64>,   // The interior of the row that's going out, if it has one.
-  packed: List<u8>,  // That row's bytes.
+  pub readonly tally: Tally = Tally {},
 }
 
 pub fn Filter.new(width: Dots, height: Dots, style: Style) -> Filter {
-  words = packing.word_count(width)
   can_hollow = square_side(style.rim) <= min(width, height)
-  delay = if can_hollow { style.rim } else { 0 }
-  white = List.filled(words, u64(0))
-  Filter {
-    width,
-    height,
-    pattern: style.pattern,
-    finder: if can_hollow { Finder(style.rim, words) } else { none },
-    waiting: List.filled(delay + 1, white),
-    mask: white,
-    packed: List.filled(packing.byte_count(width), u8(0)),
-  }
+  finder = if can_hollow { Finder(style.rim, packing.byte_count(width)) } else { none }
+  Filter { width, height, style, finder, searched: style.rim }
 }
 
-// Takes the page's next packed row, and passes `emit` each row that's finished by it. The page's
-// last row finishes all the rest.
-pub fn Filter.push<E>(edit self, row: [u8], emit: fn([u8]) fails E) {
-  require row.size == @packed.size, @rows_taken < @height
+pub fn Filter.is_done(self) -> Bool { @finished == @height }
 
-  y = @rows_taken
-  @rows_taken += 1
-  edit words = @waiting[y % @waiting.size]
-  packing.to_words(row, @width, edit words)
-  @tally.black += count_black(words)
-  @advance(y, emit)
+// How many bytes `push` needs: the rows that are still held, and one more.
+pub fn Filter.bytes_needed(self) -> Size { (@taken + 1 - @first_held()) * @row_size() }
 
-  if @rows_taken == @height {
-    // The paper below the page is white.
-    for below in @height..@height + @delay() {
-      @waiting[below % @waiting.size].fill(0)
-      @advance(below, emit)
+// Takes the page's whole rows from `bytes`, and passes `emit` those that are now finished. Returns
+// how many bytes it's done with. The next call's have to begin with the rest, as this one left
+// them.
+pub fn Filter.push<E>(edit self, edit bytes: [u8], emit: fn([u8]) fails E) -> Size {
+  require not @is_done(), bytes.size >= @bytes_needed()
+
+  size = @row_size()
+  top = @first_held()
+  taken = min(top + bytes.size / size, @height)
+  edit rows = bytes[..(taken - top) * size]
+  packing.clear_spare_bits(edit rows[(@taken - top) * size..], @width)
+
+  // The page's last row finishes all the rest.
+  finished = if taken == @height { @height } else { max(taken - @delay(), @finished) }
+  (from, to) = ((@finished - top) * size, (finished - top) * size)
+  (@taken, @finished) = (taken, finished)
+
+  @tally.black += count_black(rows[from..to])
+  @hollow(edit rows, top)
+  if from < to { emit(rows[from..to]) }
+  if @is_done() { rows.size } else { (@first_held() - top) * size }
+}
+
+fn Filter.row_size(self) -> Size { packing.byte_count(@width) }
+
+// How many rows above and below a row decide what happens to it.
+fn Filter.delay(self) -> Size {
+  if @finder is none { 0 } else { @style.rim }
+}
+
+fn Filter.first_held(self) -> Size { max(@finished - @delay(), 0) }
+
+// Hollows each row that has a rim of rows below it. `rows` begins with the page's row `top`.
+fn Filter.hollow(edit self, edit rows: [u8], top: Size) {
+  (rim, size) = (@style.rim, @row_size())
+  edit finder = @finder else return
+
+  while @searched + rim < @taken {
+    y = @searched
+    at = y - top
+    if y >= @heavy_end {
+      // A square that's centered in this row or the next `rim` crosses every one of them. So a look
+      // at three rules out the whole stretch, as it does for nearly all text and blank paper.
+      (middle, bottom) = (rows.chunk(at + rim / 2, size), rows.chunk(at + rim, size))
+      if not finder.could_share_square(rows.chunk(at, size), middle, bottom) {
+        @searched += rim + 1
+        continue
+      }
+
+      // If the stretch above was skipped, the finder hasn't seen it, and it's still as it came.
+      if y > @heavy_end {
+        for near in at - rim..at + rim { _ = finder.push(rows.chunk(near, size)) }
+      }
+
+      @heavy_end = y + rim + 1
     }
+
+    if finder.push(rows.chunk(at + rim, size)) {
+      kept = @style.pattern.kept_in_row(y)
+      @tally.removed += lighten(edit rows.chunk(at, size), finder.interior(), kept)
+    }
+
+    @searched += 1
   }
-}
-
-fn Filter.delay(self) -> Size { @waiting.size - 1 }
-
-// Shows the finder row `newest`, and emits the row that was waiting for it.
-fn Filter.advance<E>(edit self, newest: Size, emit: fn([u8]) fails E) {
-  has_interior = if edit @finder is some(finder) {
-    finder.push(@waiting[newest % @waiting.size], edit @mask)
-  } else {
-    false
-  }
-
-  y = newest - @delay()
-  if y < 0 { return }
-
-  edit words = @waiting[y % @waiting.size]
-  if has_interior {
-    @tally.removed += lighten(edit words, @mask, @pattern.kept_in_row(y))
-  }
-
-  packing.to_bytes(words, edit @packed)
-  emit(@packed)
 }

@@ -1,11 +1,19 @@
 import ./plain { Grid, Sketch, SmallRim, grid_of, picture }
 
-fn filtered(page: Grid, rim: Dots, pattern: Pattern) -> (Grid, Tally) {
+// The page's bytes arrive `piece_size` at a time.
+fn filtered(page: Grid, rim: Dots, pattern: Pattern, piece_size: Size = 1) -> (Grid, Tally) {
   var filter = Filter(page.width, page.height, Style { rim, pattern })
-  var rows = List<List<u8>>()
-  for y in 0..page.height { filter.push(page.packed_row(y), row => rows.push(copy row)) }
+  var buffer = List<u8>(), bytes = List<u8>()
+  input = List.filled_by(page.height, y => page.packed_row(y)).flatten()
+  for piece in input.chunks(piece_size) {
+    buffer.extend(piece)
+    if buffer.size < filter.bytes_needed() { continue }
+    used = filter.push(edit buffer, finished => bytes.extend(finished))
+    buffer.remove_range(0, used)
+  }
 
-  expect rows.size == page.height
+  expect filter.is_done() and buffer.is_empty() and bytes.size == input.size
+  rows = bytes.chunks(input.size / page.height).list()
   output = grid_of(page.width, page.height, (x, y) => (rows[y][x / 8] >> (7 - x % 8)) & 1 == 1)
   (output, filter.tally)
 }
@@ -37,12 +45,32 @@ test "a banner keeps its rim, and a border around a white letter" {
   expect tally == Tally { black: 140, removed: 59 }
 }
 
-test "a page and its saving are the model's" (sketch: Sketch, rim: SmallRim, pattern: Pattern) {
+type PieceSize = Int where 1 <= it <= 600
+
+test "a page and its saving are the model's" (
+  sketch: Sketch,
+  rim: SmallRim,
+  pattern: Pattern,
+  piece_size: PieceSize,
+) {
   page = sketch.draw()
   expected = page.hollowed(rim, pattern)
   black = page.black_count()
-  expect filtered(page, rim, pattern)
+  expect filtered(page, rim, pattern, piece_size)
     == (expected, Tally { black, removed: black - expected.black_count() })
+}
+
+// Rows are skipped in stretches, so these meet the stretches' ends in every way.
+test "two heavy areas at any height, with any gap between them" {
+  for top in 0..8 {
+    for gap in 1..=12 {
+      for thickness in [6, 7, 8, 11] {
+        second = top + thickness + gap
+        page = grid_of(9, 42, (_, y) => top <= y < top + thickness or second <= y < second + 7)
+        expect filtered(page, 3, :blank, 5).0 == page.hollowed(3, :blank)
+      }
+    }
+  }
 }
 
 test "solid pages of the sizes around a square's side, and around a word" {
@@ -87,9 +115,12 @@ test "the widest rim leaves a page alone" {
 
 test "a row comes out as soon as the rows that decide it are in" {
   var filter = Filter(64, 100, Style { rim: 10, pattern: :half })
-  var rows_out = 0
+  var buffer = List<u8>(), rows_out = 0
   for rows_in in 1..=100 {
-    filter.push([u8(0xff); 8], _ => { rows_out += 1 })
+    buffer.extend([u8(0xff); 8])
+    used = filter.push(edit buffer, finished => { rows_out += finished.size / 8 })
+    buffer.remove_range(0, used)
+    expect buffer.size / 8 <= 20
     expect rows_out == if rows_in == 100 { 100 } else { max(rows_in - 10, 0) }
   }
 }

@@ -4,39 +4,81 @@
 // as tall as the window, so the window always covers the end of one block and the start of the
 // next. Both parts are kept already combined.
 
+import cpu/simd512
+
 pub type Window {
-  // The slots before `next_slot` hold this block's rows. Each of the others holds the previous
-  // block's rows from that slot on, combined.
-  slots: List<List<u64>>,
+  height: Size,
+
+  // There's a slot for each row. The slots before `next_slot` hold this block's rows. Each of the
+  // others holds the previous block's rows from that slot on, combined.
+  slots: List<u8>,
   next_slot: Size,
-  block_so_far: List<u64>,  // This block's rows, combined.
+  block_so_far: List<u8>,  // This block's rows, combined.
 }
 
 // The window starts full of white rows.
-pub fn Window.new(height: Size, words: Size) -> Window {
+pub fn Window.new(height: Size, row_size: Size) -> Window {
   require height >= 1
 
-  white = List.filled(words, u64(0))
-  Window { slots: List.filled(height, white), next_slot: 0, block_so_far: white }
-}
-
-// Takes in `row`, and writes to `columns` the dots that are black in every row of the window.
-pub simd fn Window.push(edit self, row: [u64], edit columns: [u64]) {
-  @slots[@next_slot].copy_from(row)
-  if @next_slot == 0 { @block_so_far.copy_from(row) } else { intersect(edit @block_so_far, row) }
-
-  columns.copy_from(@block_so_far)
-  @next_slot += 1
-  if @next_slot < @slots.size {
-    intersect(edit columns, @slots[@next_slot])
-  } else {
-    // The block is complete. Its first slot is about to be reused, so that one is left alone.
-    for slot in reverse 2..@slots.size { intersect(edit @slots[slot - 1], @slots[slot]) }
-    @next_slot = 0
+  Window {
+    height,
+    slots: List.filled(height * row_size, u8(0)),
+    next_slot: 0,
+    block_so_far: List.filled(row_size, u8(0xff)),
   }
 }
 
-inline fn intersect(edit target: [u64], other: [u64]) {
+// Takes in `row`, and writes to `columns` the dots that are black in every row of the window.
+// Returns whether that changed `columns`.
+pub simd fn Window.push(edit self, row: [u8], edit columns: [u8]) -> Bool {
+  require row.size == @block_so_far.size, columns.size == row.size
+
+  simd512.enable()
+  size = row.size
+  at = @next_slot * size
+  @next_slot += 1
+  if @next_slot < @height {
+    edit pair = @slots[at..at + 2 * size]
+    return combine(row, edit pair[..size], edit @block_so_far, pair[size..], edit columns)
+  }
+
+  // The block is complete, so the window covers none of the previous one.
+  has_changed = combine(row, edit @slots[at..], edit @block_so_far, row, edit columns)
+
+  // The first slot is about to be reused, so that one is left alone.
+  for slot in reverse 1..@height - 1 {
+    edit pair = @slots[slot * size..(slot + 2) * size]
+    intersect(edit pair[..size], pair[size..])
+  }
+
+  @block_so_far.fill(0xff)
+  @next_slot = 0
+  has_changed
+}
+
+inline fn combine(
+  row: [u8],
+  edit slot: [u8],
+  edit block_so_far: [u8],
+  previous_block: [u8],
+  edit columns: [u8],
+) -> Bool {
+  require slot.size == row.size, block_so_far.size == row.size
+  require previous_block.size == row.size, columns.size == row.size
+
+  var changes = u8(0)
+  for i in 0..row.size {
+    slot[i] = row[i]
+    block_so_far[i] &= row[i]
+    solid = block_so_far[i] & previous_block[i]
+    changes |= columns[i] ^ solid
+    columns[i] = solid
+  }
+
+  changes != 0
+}
+
+inline fn intersect(edit target: [u8], other: [u8]) {
   require other.size == target.size
 
   for i in 0..target.size { target[i] &= other[i] }

@@ -2,15 +2,16 @@ type Height = Int where 1 <= it <= 6
 
 // Checks each push against the last `height` rows, combined one by one.
 fn check_windows(words: [u64], height: Size) {
-  var window = Window(height, 1), columns = [u64(0)]
+  var window = Window(height, 8), columns = [u8(0); 8]
   for y, word in words {
     var expected = u64.max_value()
     for above in 0..height {
       expected &= if above <= y { words[y - above] } else { 0 }
     }
 
-    window.push([word], edit columns)
-    expect columns[0] == expected
+    is_new = columns != expected.be_bytes()
+    expect window.push(word.be_bytes(), edit columns) == is_new
+    expect columns == expected.be_bytes()
   }
 }
 

@@ -102,4 +102,5 @@ check_page(4960, 7016, 10, "quarter")  # A4 at 600 dots per inch
 check_page(2550, 3300, 5, "half")  # Letter at 300
 check_page(14031, 19843, 20, "eighth")  # A3 at 1,200
 check_page(2049, 1500, 70, "blank")  # A rim that's wider than a word
+check_page(6001, 4000, 300, "quarter")  # A window that outgrows the input's buffer
 check_long_roll()
