@@ -6,15 +6,19 @@ import io
 // This is as much as a pipe holds, and it fits in a core's own cache.
 pub const piece_size = 256 * 1024
 
+// The first read is small, since it may only be for a header.
+const first_piece_size = 4096
+
 const stdin_name = "standard input"
 
 pub type Input {
-  file: io.File?,  // This is none for a standard input that has to be read in order.
+  pub readonly file: io.File?,  // This is none for a standard input that has to be read in order.
 
   // A regular file is read up to the size that it had at first, so a job that grows still ends.
-  file_size: Size?,
+  pub readonly file_size: Size?,
   bytes_read: Size = 0,
 
+  buffer_size: Size,  // What the buffer grows to after the first read.
   buffer: List<u8>,
   start: Size = 0,
   end: Size = 0,
@@ -26,7 +30,7 @@ pub fn Input.open(path: Path?, buffer_size: Size = piece_size) -> Input {
 
   file = if path is some(named) { some(io.open(named)) } else { io.open_stdin() }
   file_size = if file is some(opened) { known_size(opened) } else { none }
-  Input { file, file_size, buffer: List.filled(buffer_size, u8(0)) }
+  Input { file, file_size, buffer_size, buffer: [] }
 }
 
 // The files in /proc give 0 as their size, whatever they hold.
@@ -42,6 +46,17 @@ pub fn Input.skip(edit self, count: Size) {
   require count <= @end - @start
 
   @start += count
+}
+
+// Where the buffered bytes begin in the input.
+pub fn Input.position(self) -> Size { @bytes_read - (@end - @start) }
+
+// Drops what's buffered, and goes on from `position` in a regular file.
+pub fn Input.seek(edit self, position: Size) {
+  require @file_size is some(size) and position <= size
+
+  (@bytes_read, @start, @end) = (position, 0, 0)
+  @buffer = []
 }
 
 // Waits until at least `count` bytes are buffered. Returns false if the input ends first.
@@ -66,7 +81,8 @@ fn Input.make_room(edit self, wanted: Size) {
   }
 
   // The buffer only grows as bytes really come, so a false header can't use up the memory.
-  roomy = min(wanted + wanted / 4, 2 * held)
+  usual = if @buffer.is_empty() { min(first_piece_size, @buffer_size) } else { @buffer_size }
+  roomy = max(usual, min(wanted + wanted / 4, 2 * held))
   if roomy > @buffer.size { @buffer.grow_to(roomy, 0) }
 }
 

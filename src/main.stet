@@ -5,6 +5,7 @@
 
 import cli
 import io
+import ./bands
 import ./input { Input }
 import ./job { BadPage, Totals }
 import ./page { Style }
@@ -33,11 +34,15 @@ fn run(options: Options) {
 
   style = Style { rim: options.rim, pattern: options.pattern }
   var input = Input.open(options.file?.path())
+  sharing = if options.out?.path() is none and input.file_size is some(size) {
+    bands.plan(style, size)
+  } else {
+    none
+  }
+
   var totals = Totals {}
   io.save_or_print(options.out?.path(), write => {
-    totals = job.filter_pages(edit input, style, write, (number, tally) => {
-      io.print_error(report.page_line(number, tally))
-    })
+    totals = job.filter_pages(edit input, style, sharing, write)
   })
 
   // The total comes only once all the output has been written, so it marks a finished job.

@@ -3,6 +3,7 @@ import server/scenarios {
   CommandResult, becomes_true, check_all_or_nothing, read_file_bytes, run_command, start_command,
   write_file,
 }
+import ./bands { Plan }
 import ./plain { Grid, Sketch, SmallRim, grid_of }
 
 fn with_tool(scene: fn()) { scenarios.run(main, autostart: false, scene) }
@@ -173,5 +174,62 @@ test "a reader that goes away ends the tool with 141" with scenarios {
     process = start_command("in.pbm")
     process.close_output()
     expect process.wait_for_exit(1m) == 141
+  })
+}
+
+// This is main with buffers so small that three cores share pages that the model can check.
+fn main_on_cores() -> u8 {
+  style = Style { rim: 2, pattern: :quarter }
+  plan = Plan { style, cores: 3, buffer_size: 40 }
+  {
+    var input = Input.open("in.pbm", plan.buffer_size), totals = Totals {}
+    io.with_stdout(write => { totals = job.filter_pages(edit input, style, plan, write) })
+    io.print_error(report.total_line(totals.pages, totals.tally))
+  } catch failure {
+    return match failure {
+      BadPage(bad) => io.report(1, "hollow: page {bad.number}: {bad.damage.message}")
+      io.Error(e) => io.report(2, "hollow: {e}")
+    }
+  }
+
+  0
+}
+
+fn with_cores(input: [u8], scene: fn()) {
+  scenarios.run(main_on_cores, autostart: false, () => {
+    write_file("in.pbm", input)
+    scene()
+  })
+}
+
+fn tall_page(height: Int) -> Grid { grid_of(19, height, (x, y) => y % 37 < 29 and x != y % 50) }
+
+test "however the cores are timed, pages come out in order" with scenarios {
+  pages = [tall_page(230), tall_page(201), solid(7, 7), tall_page(430), solid(70, 5)]
+  expected = model_outcome(pages, 2, :quarter)
+  with_cores(pages.flat_map(page => page.pbm()), () => {
+    simulate(only: [], () => { expect hollow("") == expected })
+  })
+}
+
+test "a long comment after pages that were shared is still read" with scenarios {
+  page = tall_page(430)
+  input = concat([page.pbm(), "\nP4 #{"x".repeat(200)}", page.pbm()[2..], "\n"])
+  with_cores(input, () => {
+    expect hollow("") == model_outcome([page, page], 2, :quarter)
+  })
+}
+
+test "damage after pages that were shared is reported for its own page" with scenarios {
+  page = tall_page(430)
+  (ending, message) = each(
+    (copy page.pbm()[..1000], "the input ends before the page does"),
+    (copy "P5".bytes, "this isn't a binary PBM page, which starts with P4"),
+  )
+  expected = model_outcome([page], 2, :quarter)
+  with_cores(page.pbm() + ending, () => {
+    outcome = hollow("")
+    expect outcome.exit_code == 1 and outcome.stdout.starts_with(expected.stdout)
+    expect outcome.stderr.lines() == [expected.stderr.lines()[0], "hollow: page 2: {message}"]
   })
 }

@@ -10,6 +10,11 @@ pub data Style { rim: Dots, pattern: Pattern }
 // How many black dots came in, and how many of those were removed.
 pub data Tally { black: Int = 0, removed: Int = 0 }
 
+pub fn Tally.add(edit self, other: Tally) {
+  @black += other.black
+  @removed += other.removed
+}
+
 pub type Filter {
   width: Dots,
   height: Dots,
@@ -17,8 +22,9 @@ pub type Filter {
   finder: Finder?,  // This is none if the page is too small to have a heavy area.
 
   // These count rows from the top of the page.
-  taken: Size = 0,      // The rows that have come in.
-  finished: Size = 0,   // The rows that have gone out.
+  end: Size,            // Where this filter's part of the page ends.
+  taken: Size,          // The rows that have come in.
+  finished: Size,       // The rows that have gone out.
   searched: Size,       // The rows that have been hollowed, or are known to have no interior.
   heavy_end: Size = 0,  // Where the latest stretch that could have an interior ends.
 
@@ -26,12 +32,22 @@ pub type Filter {
 }
 
 pub fn Filter.new(width: Dots, height: Dots, style: Style) -> Filter {
-  can_hollow = square_side(style.rim) <= min(width, height)
-  finder = if can_hollow { Finder(style.rim, packing.byte_count(width)) } else { none }
-  Filter { width, height, style, finder, searched: style.rim }
+  Filter.for_band(width, height, style, 0, height)
 }
 
-pub fn Filter.is_done(self) -> Bool { @finished == @height }
+// Filters only the rows from `top` up to `bottom`. It also has to be given the rows that decide
+// them, from `first_held` on.
+pub fn Filter.for_band(width: Dots, height: Dots, style: Style, top: Size, bottom: Size) -> Filter {
+  require top < bottom <= height
+
+  can_hollow = square_side(style.rim) <= min(width, height)
+  finder = if can_hollow { Finder(style.rim, packing.byte_count(width)) } else { none }
+  taken = if can_hollow { max(top - style.rim, 0) } else { top }
+  searched = max(top, style.rim)
+  Filter { width, height, style, finder, end: bottom, taken, finished: top, searched }
+}
+
+pub fn Filter.is_done(self) -> Bool { @finished == @end }
 
 // How many bytes `push` needs: the rows that are still held, and one more.
 pub fn Filter.bytes_needed(self) -> Size { (@taken + 1 - @first_held()) * @row_size() }
@@ -44,12 +60,12 @@ pub fn Filter.push<E>(edit self, edit bytes: [u8], emit: fn([u8]) fails E) -> Si
 
   size = @row_size()
   top = @first_held()
-  taken = min(top + bytes.size / size, @height)
+  taken = min(top + bytes.size / size, @input_end())
   edit rows = bytes[..(taken - top) * size]
   packing.clear_spare_bits(edit rows[(@taken - top) * size..], @width)
 
-  // The page's last row finishes all the rest.
-  finished = if taken == @height { @height } else { max(taken - @delay(), @finished) }
+  // The last row finishes all the rest.
+  finished = if taken == @input_end() { @end } else { max(taken - @delay(), @finished) }
   (from, to) = ((@finished - top) * size, (finished - top) * size)
   (@taken, @finished) = (taken, finished)
 
@@ -66,7 +82,9 @@ fn Filter.delay(self) -> Size {
   if @finder is none { 0 } else { @style.rim }
 }
 
-fn Filter.first_held(self) -> Size { max(@finished - @delay(), 0) }
+// The rows that it still needs are those from `first_held` up to `input_end`.
+pub fn Filter.first_held(self) -> Size { max(@finished - @delay(), 0) }
+pub fn Filter.input_end(self) -> Size { min(@end + @delay(), @height) }
 
 // Hollows each row that has a rim of rows below it. `rows` begins with the page's row `top`.
 fn Filter.hollow(edit self, edit rows: [u8], top: Size) {

@@ -124,3 +124,30 @@ test "a row comes out as soon as the rows that decide it are in" {
     expect rows_out == if rows_in == 100 { 100 } else { max(rows_in - 10, 0) }
   }
 }
+
+type BandHeight = Int where 1 <= it <= 12
+
+test "bands that are filtered apart make up the model's page" (
+  sketch: Sketch,
+  rim: SmallRim,
+  pattern: Pattern,
+  band_height: BandHeight,
+) {
+  page = sketch.draw()
+  var output = copy "P4\n{page.width} {page.height}\n".bytes, tally = Tally {}, top = 0
+  while top < page.height {
+    bottom = min(top + band_height, page.height)
+    var filter = Filter.for_band(page.width, page.height, Style { rim, pattern }, top, bottom)
+    var bytes = List<u8>()
+    for y in filter.first_held()..filter.input_end() { bytes.append(page.packed_row(y)) }
+
+    _ = filter.push(edit bytes, rows => output.extend(rows))
+    tally.add(filter.tally)
+    top = bottom
+  }
+
+  expected = page.hollowed(rim, pattern)
+  black = page.black_count()
+  expect output == expected.pbm()
+  expect tally == Tally { black, removed: black - expected.black_count() }
+}

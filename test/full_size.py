@@ -2,6 +2,7 @@
 # Runs full-size pages through the built program, $PROGRAM, which tries its real vector code. The
 # expected pages are worked out here, with each row as one big number.
 import os
+import pathlib
 import random
 import subprocess
 import threading
@@ -65,6 +66,37 @@ def check_page(width, height, rim, pattern):
     assert f"saved {saved:,} of {black_dots(rows):,} black" in run.stderr.decode(), run.stderr
 
 
+def check_job_from_file():
+    """A file's large pages are shared among the cores, unless they're going to a pipe."""
+    pages = []
+    for width, height in [(4960, 7016), (2550, 3300), (100, 100)]:
+        rows = draw(width, height, random.Random(height))
+        light = hollowed(rows, width, 10, "quarter")
+        counts = f"saved {black_dots(rows) - black_dots(light):,} of {black_dots(rows):,} black"
+        pages.append((pbm(rows, width), pbm(light, width), counts))
+
+    inputs, outputs, reports = zip(*(pages[kind] for kind in [0, 1, 0, 2, 1, 0, 0, 1]))
+    job, out = pathlib.Path("job.pbm"), pathlib.Path("out.pbm")
+    job.write_bytes(b"".join(inputs))
+    for arguments in ["job.pbm >", "< job.pbm >", "job.pbm | cat >", "job.pbm --out"]:
+        command = f'"$PROGRAM" {arguments} out.pbm'
+        run = subprocess.run(command, shell=True, capture_output=True, text=True, check=True)
+        assert out.read_bytes() == b"".join(outputs), f"wrong dots from {command}"
+        out.unlink()
+
+        *lines, total = run.stderr.splitlines()
+        assert len(lines) == 8 and total.startswith("total for 8 pages"), run.stderr
+        for index, line in enumerate(lines):
+            assert line.startswith(f"page {index + 1}: {reports[index]}"), run.stderr
+
+    # When one core's output is lost, the others stop too.
+    if os.path.exists("/dev/full"):
+        command = '"$PROGRAM" job.pbm > /dev/full'
+        run = subprocess.run(command, shell=True, capture_output=True, text=True, timeout=60)
+        assert run.returncode == 2
+        assert run.stderr == 'hollow: "standard output": the disk is full\n', run.stderr
+
+
 def check_long_roll():
     """Pipes in a solid page of 1 GB, which has more dots than 32 bits can count."""
     width, height = 8000, 1_000_000
@@ -103,4 +135,5 @@ check_page(2550, 3300, 5, "half")  # Letter at 300
 check_page(14031, 19843, 20, "eighth")  # A3 at 1,200
 check_page(2049, 1500, 70, "blank")  # A rim that's wider than a word
 check_page(6001, 4000, 300, "quarter")  # A window that outgrows the input's buffer
+check_job_from_file()
 check_long_roll()

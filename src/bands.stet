@@ -1,0 +1,165 @@
+// Filters the large pages of a file on several cores, and prints them.
+//
+// A *band* is as many of a page's rows as fit in one buffer, along with a rim of rows above and
+// below. Each core reads a band for itself, filters it, and waits for its turn to print it, so the
+// bytes never leave that core's cache.
+
+import cores
+import io
+import tasks
+import ./input { piece_size }
+import ./packing
+import ./page { Filter, Style, Tally }
+import ./pbm { Header, HeaderParser }
+import ./report
+
+// Each core needs a buffer, and the memory's speed soon limits what another one adds.
+const max_cores = 4
+
+// Pages are listed in batches, so that a longer job takes no more memory.
+const max_batch_pages = 512
+
+// A batch with fewer bands isn't worth starting the cores for.
+const min_batch_bands = 32
+
+// A longer header ends the batch, and is left to the caller.
+const usual_header_size = 128
+
+// `start` is where the page's rows begin in the file.
+pub data Page { number: Int, header: Header, start: Size }
+
+fn Page.row_size(self) -> Size { packing.byte_count(@header.width) }
+
+pub fn Page.end(self) -> Int { @start + @header.height * @row_size() }
+
+pub data Plan { style: Style, cores: Size, buffer_size: Size }
+
+// Returns none if one core would be as fast.
+pub fn plan(style: Style, file_size: Size) -> Plan? {
+  if file_size < min_batch_bands * piece_size { return none }
+
+  // A pipe takes far longer than the filter does, and longer still if cores take turns to fill it.
+  // An output that can't be looked at may be one too.
+  output = try (io.stat("/dev/stdout") catch _ { none })
+  if output.kind is :pipe | :socket or cores.count() == 1 { return none }
+  Plan { style, cores: min(cores.count(), max_cores), buffer_size: piece_size }
+}
+
+// Whether a page fills a buffer, and the rows that are read twice are only a small part of one.
+fn Plan.suits(self, page: Page) -> Bool {
+  rows = @buffer_size / page.row_size()
+  page.header.height >= rows and 2 * @style.rim <= rows / 3
+}
+
+fn Plan.band_height(self, page: Page) -> Size { @buffer_size / page.row_size() - 2 * @style.rim }
+
+// Lists `first` and the pages after it, for as long as they're whole and worth sharing out. Damage
+// only ends the list, and is reported when the caller reads on from there.
+pub fn Plan.batch(self, file: io.File, file_size: Size, first: Page) -> List<Page> {
+  var pages = List<Page>(), page = first
+  while pages.size < max_batch_pages and @suits(page) and page.end() <= file_size {
+    pages.push(page)
+    page = page_after(page, file) else break
+  }
+
+  size = pages.sum(listed => listed.end() - listed.start)
+  if size < min_batch_bands * @buffer_size { pages.clear() }
+  pages
+}
+
+fn page_after(page: Page, file: io.File) -> Page? {
+  var bytes = [u8(0); usual_header_size], parser = HeaderParser()
+  count = file.read_at(page.end(), edit bytes)
+  for at, byte in bytes[..count] {
+    parsed = parser.push(byte) catch _ { return none }
+    if parsed is some(header) {
+      return Page { number: page.number + 1, header, start: page.end() + at + 1 }
+    }
+  }
+
+  none
+}
+
+// Prints the pages and their lines of the report, and returns their tally.
+pub fn Plan.print(self, file: io.File, pages: [Page]) -> Tally {
+  with Turns = Progress {} {
+    cores.each(@cores, _ => {
+      var buffer = List.filled(@buffer_size, u8(0))
+      while Turns.next_band(self, pages) is some(band) {
+        print_band(file, band, @style, edit buffer)
+      }
+    })
+
+    Turns.total()
+  }
+}
+
+fn print_band(file: io.File, band: Band, style: Style, edit buffer: [u8]) {
+  (page, header) = (band.page, band.page.header)
+  var filter = Filter.for_band(header.width, header.height, style, band.top, band.bottom)
+  edit bytes = buffer[..(filter.input_end() - filter.first_held()) * page.row_size()]
+  count = file.read_at(page.start + filter.first_held() * page.row_size(), edit bytes)
+  if count < bytes.size { fail file.error(:busy) }  // The file has shrunk.
+
+  // The filter has all that it needs, so the band comes out in one piece.
+  _ = filter.push(edit bytes, rows => {
+    // The wait ends early if another core has failed.
+    has_turn = turn_came(band.turn).wait_until(() => Turns.is_up(band.turn))
+    if not has_turn { fail file.error(:canceled) }
+
+    io.with_stdout(write => {
+      if band.top == 0 { write(header.text()) }
+      write(rows)
+    })
+  })
+
+  page_tally = Turns.count(band, filter.tally)
+  if band.bottom == header.height { io.print_error(report.page_line(page.number, page_tally)) }
+  Turns.end_turn()
+}
+
+data Band { turn: Size, page: Page, top: Size, bottom: Size }
+
+type Progress {
+  // Where the next band begins.
+  page: Size = 0,
+  top: Size = 0,
+
+  bands_dealt: Size = 0,
+  bands_printed: Size = 0,
+  page_tally: Tally = Tally {},
+  batch_tally: Tally = Tally {},
+}
+
+locked port Turns = Progress { next_band, is_up, count, end_turn, total }
+
+const turns = tasks.Notify.new()
+
+fn turn_came(turn: Size) -> tasks.Notify { turns.derive(turn) }
+
+fn Progress.next_band(edit self, plan: Plan, pages: [Page]) -> Band? {
+  page = try pages.get(@page)
+  bottom = min(@top + plan.band_height(page), page.header.height)
+  band = Band { turn: @bands_dealt, page, top: @top, bottom }
+
+  @bands_dealt += 1
+  (@page, @top) = if bottom == page.header.height { (@page + 1, 0) } else { (@page, bottom) }
+  band
+}
+
+fn Progress.is_up(self, turn: Size) -> Bool { @bands_printed == turn }
+
+// Adds the tally of the band whose turn it is, and returns its page's so far.
+fn Progress.count(edit self, band: Band, tally: Tally) -> Tally {
+  if band.top == 0 { @page_tally = Tally {} }
+  @page_tally.add(tally)
+  @batch_tally.add(tally)
+  @page_tally
+}
+
+fn Progress.end_turn(edit self) {
+  @bands_printed += 1
+  turn_came(@bands_printed).wake_all()
+}
+
+fn Progress.total(self) -> Tally { @batch_tally }
