@@ -19,14 +19,14 @@ pub simd fn lighten(edit row: [u8], interior: [u8], kept: u8) -> Int {
   require interior.size == row.size
 
   // No white dot turns black.
-  tested claim every i in 0..row.size { row[i] & ~(old row)[i] == 0 }
+  claim every i in 0..row.size { row[i] & ~(old row)[i] == 0 }
 
   // Nothing changes outside the interior, and inside it only the pattern is left.
-  tested claim every i in 0..row.size { row[i] & ~interior[i] == (old row)[i] & ~interior[i] }
-  tested claim every i in 0..row.size { row[i] & interior[i] == (old row)[i] & interior[i] & kept }
+  claim every i in 0..row.size { row[i] & ~interior[i] == (old row)[i] & ~interior[i] }
+  claim every i in 0..row.size { row[i] & interior[i] == (old row)[i] & interior[i] & kept }
 
   // The saving is exact.
-  tested claim result == black_dots(old row) - black_dots(row)
+  claim result == black_dots(old row) - black_dots(row)
 
   simd512.enable()
   var removed = 0
@@ -40,14 +40,49 @@ pub simd fn lighten(edit row: [u8], interior: [u8], kept: u8) -> Int {
 }
 
 pub simd fn count_black(row: [u8]) -> Int {
-  tested claim result == black_dots(row)
+  claim result == black_dots(row)
 
   simd512.enable()
   words = row.size / 8
   var count = 0
-  for i in 0..words { count += row.load_le64(8 * i).count_ones() }
-  for i in 8 * words..row.size { count += row[i].count_ones() }
+  for i in 0..words {
+    invariant count == black_dots(row[..8 * i])
+
+    proof word_has_its_bytes_dots(row, 8 * i)
+    count += row.load_le64(8 * i).count_ones()
+  }
+
+  for i in 8 * words..row.size {
+    invariant count == black_dots(row[..i])
+
+    count += row[i].count_ones()
+  }
+
   count
 }
 
 spec fn black_dots(row: [u8]) -> Int { row.sum(byte => byte.count_ones()) }
+
+proof fn word_has_its_bytes_dots(row: [u8], at: Size) {
+  require at + 8 <= row.size
+
+  claim black_dots(row[..at + 8]) == black_dots(row[..at]) + row.load_le64(at).count_ones()
+
+  word = row.load_le64(at)
+  prove every k in 0..8 { row[at + k] == byte_of(word, k) }
+  prove word.count_ones()
+    == byte_of(word, 0).count_ones()
+      + byte_of(word, 1).count_ones()
+      + byte_of(word, 2).count_ones()
+      + byte_of(word, 3).count_ones()
+      + byte_of(word, 4).count_ones()
+      + byte_of(word, 5).count_ones()
+      + byte_of(word, 6).count_ones()
+      + byte_of(word, 7).count_ones() by bits
+}
+
+spec fn byte_of(word: u64, k: Int) -> u8 {
+  require 0 <= k < 8
+
+  u8.wrap(word >> (8 * k))
+}
