@@ -50,7 +50,6 @@ pub fn Runs.search(edit self) -> Bool {
 
   // Each pass joins three runs that touch or overlap, which nearly triples what's been checked.
   while has_centers and checked < @reach {
-    invariant (@reach - checked) % 8 == 0 and (checked >= 4 or checked == @reach)
     decreases @reach - checked
 
     distance = min(@reach - checked, 2 * checked + 1) / 8

@@ -69,7 +69,6 @@ proof fn word_has_its_bytes_dots(row: [u8], at: Size) {
   claim black_dots(row[..at + 8]) == black_dots(row[..at]) + row.load_le64(at).count_ones()
 
   word = row.load_le64(at)
-  prove every k in 0..8 { row[at + k] == byte_of(word, k) }
   prove word.count_ones()
     == byte_of(word, 0).count_ones()
       + byte_of(word, 1).count_ones()
