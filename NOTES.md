@@ -17,7 +17,7 @@
 3. Strokes too thin to hollow remain untouched.
 4. The inside of a heavy area is replaced by the lighter pattern.
 5. The reported saving is the exact number of dots removed.
-6. A job of any length goes through in the memory of a few rows.
+6. A job of any length goes through in the memory of a small window of rows, one for each core.
 7. A damaged or incomplete job is never passed off as finished.
 
 ## Other rules
@@ -30,5 +30,7 @@
 - Pages don't affect each other, and the pattern starts again at each one's top left corner.
 - A page's line in the report comes as that page ends. The total comes only after all the output has
   been written, so a job that fails has none. Rows that have gone to standard output stay there.
+- A file is read up to the size that it had at the start. If it shrinks before it's all read, the job
+  fails with 2.
 - A percentage is rounded down, and is left out if there were no black dots.
 - If the output's reader goes away, the program ends quietly with 141.

@@ -29,22 +29,41 @@ It also works in a pipeline:
 It exits with 0 when the job is done, 1 if the input is damaged, and 2 for a wrong option or a file
 that can't be read or written.
 
-It works on 64 dots at a time, and holds about three rims' worth of rows. A job of 200 A4 pages at
-600 dots per inch (870 MB) took half a second and under 1 MB of memory.
+## Speed
+It works on up to 512 dots at a time, in a buffer of 256 KB, and skips the search in rows that can't
+be part of a heavy area. A very wide rim or page needs more memory, about five rims' worth of rows.
+
+These are for an office's print run of 2,000 A4 pages at 600 dots per inch (8.7 GB), on four cores
+with AVX-512. The file was already in memory, and the output was thrown away.
+
+| Command | Time | `cat` in its place | Memory |
+|-|-|-|-|
+| `hollow FILE` | 0.36 s | 0.46 s | 3.6 MB |
+| `hollow FILE \| cat` | 2.1 s | 3.1 s | 2.3 MB |
+| `cat FILE \| hollow \| cat` | 3.7 s | 3.5 s | 2.2 MB |
+
+Times through pipes vary by a third from run to run. To measure them yourself:
+
+    bench/print_run.py 2000 > tmp/job.pbm
+    bench/compare.py tmp/job.pbm tmp/hollow cat
+
+It uses up to four cores when it prints a large file's pages to anything but a pipe or a socket. If
+other work is keeping the cores busy, one is faster, so set `STET_CORES=1`.
 
 ## What's proved
 Dots are removed in one step, which takes a row and the dots that were found to be deep inside it.
 For every row:
 - That step never turns a white dot black.
 - It changes nothing but the deep dots, and of those it leaves just the ones in the pattern.
-- The saving that it counts is exactly the number of dots that it removed. The count of a row's black
-  dots is exact too.
+- The saving that it counts is exactly the number of dots that it removed. The count of the black dots
+  in any rows is exact too.
 
 No input can crash the parser of a page's header.
 
 ## What's only tested
 - Finding the deep dots, and so that the rim is always kept and thin strokes are untouched.
-- Unpacking rows, passing them through the window and packing them again, and adding up the report.
+- Choosing the rows to skip, passing the others through the window, and adding up the report.
+- That pages which are shared among cores come out whole and in order.
 - That rows come out as they go in, and that a 1 GB page needs little memory.
 - That damaged input is refused, and that `--out` is all or nothing through a kill, a power loss or a
   failing disk.
