@@ -1,8 +1,9 @@
 // These tests run the real main on a simulated machine.
 import server/scenarios {
-  CommandResult, becomes_true, check_all_or_nothing, read_file_bytes, run_command, start_command,
-  write_file,
+  CommandResult, becomes_true, check_all_or_nothing, main_host, read_file_bytes, run_command,
+  start_command, write_file,
 }
+import sim
 import ./bands { Plan }
 import ./plain { Grid, Sketch, SmallRim, grid_of }
 
@@ -231,5 +232,46 @@ test "damage after pages that were shared is reported for its own page" with sce
     outcome = hollow("")
     expect outcome.exit_code == 1 and outcome.stdout.starts_with(expected.stdout)
     expect outcome.stderr.lines() == [expected.stderr.lines()[0], "hollow: page 2: {message}"]
+  })
+}
+
+// Runs the job, and cuts its file to `size` just before the given file operation. Returns none if
+// the job ends before that operation.
+fn outcome_if_cut(size: Int, operation: Int) -> Outcome? {
+  (outcome, cut) = sim.pause_at_file_operation(
+    operation,
+    1m,
+    () => hollow(""),
+    _ => {
+      main_host().edit_disk(disk => disk.files["in.pbm"].truncate(size))
+    },
+  )
+
+  if cut is none { none } else { outcome }
+}
+
+test "a file that shrinks while it's shared fails, and prints no stale row" with scenarios {
+  pages = [tall_page(230), tall_page(201)]
+  input = pages.flat_map(page => page.pbm())
+  expected = model_outcome(pages, 2, :quarter)
+  failure = "hollow: \"in.pbm\": it's busy"
+
+  // It loses everything, most of the first page, exactly the second page, or only its last byte.
+  size = each(0, 300, pages[0].pbm().size, input.size - 1)
+  with_cores(input, () => {
+    var operation = 3  // The first two open the file, and take its size.
+    while outcome_if_cut(size, operation) is some(outcome) {
+      expect outcome.exit_code == 2 and expected.stdout.starts_with(outcome.stdout)
+
+      // Only a page that came out whole is reported, and there's no total.
+      is_first_whole = outcome.stdout.size >= pages[0].pbm().size
+      expect outcome.stderr.lines()
+        == if is_first_whole { [expected.stderr.lines()[0], failure] } else { [failure] }
+
+      write_file("in.pbm", input)
+      operation += 1
+    }
+
+    expect operation > 48  // It was cut before the read of each of its 48 bands.
   })
 }
