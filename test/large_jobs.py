@@ -11,6 +11,7 @@ FOUR_CORES = {**os.environ, "STET_CORES": "4"}
 HEADER = b"P4\n4960 7016\n"
 PAGE_SIZE = len(HEADER) + 620 * 7016
 BANNER = b"\xff" * 620 * 50
+TINY_PAGE = b"P4\n24 24\n" + b"\xff" * 3 * 24
 
 
 def write_job(path, pages):
@@ -34,6 +35,13 @@ def full_pipe():
     return open(reader), writer
 
 
+def wait_until(condition, message):
+    deadline = time.monotonic() + 60
+    while not condition():
+        assert time.monotonic() < deadline, message
+        time.sleep(0.01)
+
+
 def check_shrinking_file():
     """The job waits at its first line of the report, and meanwhile its file is cut."""
     write_job("job.pbm", 8)
@@ -47,10 +55,7 @@ def check_shrinking_file():
             process = subprocess.Popen(command, stdout=stdout, stderr=stderr, env=FOUR_CORES)
         os.close(stderr)
 
-        deadline = time.monotonic() + 60
-        while out.stat().st_size == 0:
-            assert time.monotonic() < deadline, "nothing was printed"
-            time.sleep(0.01)
+        wait_until(lambda: out.stat().st_size > 0, "nothing was printed")
         os.truncate("job.pbm", size)
 
         *pages, last = report.read().strip().splitlines()
@@ -62,4 +67,46 @@ def check_shrinking_file():
         assert len(pages) == len(printed) // PAGE_SIZE, pages
 
 
+def status(process, name):
+    with open(f"/proc/{process.pid}/status") as lines:
+        return next(int(line.split()[1]) for line in lines if line.startswith(f"{name}:"))
+
+
+def peak_kb(command, large_pages, tiny_pages, is_shared):
+    # Linux only says how much memory a program has used while it's running. So the job has some
+    # more pages, whose lines don't fit in the report's pipe until it has been measured.
+    pages, extra_pages = large_pages + tiny_pages, 30_000
+    write_job("job.pbm", large_pages)
+    with open("job.pbm", "ab") as job:
+        job.write(TINY_PAGE * (tiny_pages + extra_pages))
+
+    report, stderr = full_pipe()
+    process = subprocess.Popen(["bash", "-c", f"exec {command}"], stderr=stderr, env=FOUR_CORES)
+    os.close(stderr)
+    if is_shared:
+        wait_until(lambda: status(process, "Threads") >= 4, "the pages weren't shared")
+
+    assert any(line.startswith(f"page {pages}: ") for line in report), f"{command} ended early"
+    peak = status(process, "VmHWM")
+
+    total = report.read().splitlines()[-1]
+    assert process.wait() == 0 and total.startswith(f"total for {pages + extra_pages:,} "), total
+    return peak
+
+
+def check_memory(command, large_pages, is_shared=False):
+    """A long job takes no more memory than a short one."""
+    short = peak_kb(command, 8, 0, is_shared)
+    long = peak_kb(command, large_pages, 200_000, is_shared)
+
+    # With several cores, the runtime starts more threads in some runs than in others.
+    noise = 3_000 if is_shared else 1_000
+    assert long < min(short + noise, 20_000), f"{command} went from {short} KB to {long} KB"
+
+
 check_shrinking_file()
+if os.path.exists("/proc/self/status"):
+    check_memory('"$PROGRAM" job.pbm > /dev/null', 600, is_shared=True)  # That's two batches.
+    check_memory('"$PROGRAM" job.pbm > >(cat > /dev/null)', 200)
+    check_memory('"$PROGRAM" < <(cat job.pbm) > /dev/null', 200)
+    check_memory('"$PROGRAM" job.pbm --out out.pbm', 40)
