@@ -30,7 +30,7 @@
 - Pages don't affect each other, and the pattern starts again at each one's top left corner.
 - A page's line in the report comes as that page ends. The total comes only after all the output has
   been written, so a job that fails has none. Rows that have gone to standard output stay there.
-- A file is read up to the size that it had at the start. If it shrinks before it's all read, the job
-  fails with 2.
+- A file is read up to the size that it had at the start. If a read finds that it ends sooner, the
+  job fails with 2, even if the file then grows again. Bytes that are overwritten aren't noticed.
 - A percentage is rounded down, and is left out if there were no black dots.
 - If the output's reader goes away, the program ends quietly with 141.

@@ -94,7 +94,7 @@ fn Input.read_piece(edit self) -> Size {
   if @bytes_read == size { return 0 }
 
   count = file.read_at(@bytes_read, edit room[..min(room.size, size - @bytes_read)])
-  if count == 0 and file.size() < size { fail file.error(:busy) }
+  if count == 0 { fail file.error(:busy) }  // The file has shrunk, even if it has since grown.
   count
 }
 

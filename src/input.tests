@@ -51,3 +51,12 @@ test "a file that shrinks is a failure, and not a shorter job" {
   io.open_to_write("job").resize(1)
   expect input.fill(2) fails io.Error { reason: :busy, .. }
 }
+
+test "a file that's emptied and at once filled again is a failure too" {
+  Fs.files["job"] = [1, 2]
+  var input = Input.open("job")
+
+  // The read finds nothing, though the file has its old size by the time of any second look.
+  Disk.read_at_yielding.answer_next(:ok(0))
+  expect input.fill(2) fails io.Error { reason: :busy, .. }
+}
