@@ -1,5 +1,7 @@
 // What packed bytes mean, dot by dot. Claims are written in these terms, and no code uses them.
 
+part proofs/dots
+
 // Whether dot `x` of a row is black. The leftmost is the highest bit of the first byte, and
 // everything beyond either end is white.
 pub spec fn has_dot(row: [u8], x: Int) -> Bool {
@@ -15,4 +17,25 @@ pub spec fn has_center(row: [u8], x: Int, reach: Int) -> Bool {
 
 pub spec fn is_blank(row: [u8]) -> Bool {
   every i in 0..row.size { row[i] == 0 }
+}
+
+// Cuts bytes into rows of `size` bytes each.
+pub spec fn rows_of(bytes: [u8], size: Int) -> [List<u8>] {
+  opaque
+
+  claim if size > 0 { result.size == bytes.size / size }
+  claim every row in result { row.size == size }
+
+  if size <= 0 { return [] }
+  range_list(0, bytes.size / size).map(y => bytes[y * size..(y + 1) * size])
+}
+
+// Whether the dot in column `x` of row `y` is black. The paper above and below the rows is white.
+pub spec fn is_black(rows: [List<u8>], x: Int, y: Int) -> Bool {
+  0 <= y < rows.size and has_dot(rows[y], x)
+}
+
+// Whether column `x` is black in every row from `top` up to `bottom`.
+pub spec fn has_column(rows: [List<u8>], x: Int, top: Int, bottom: Int) -> Bool {
+  every y in top..bottom { is_black(rows, x, y) }
 }
