@@ -39,3 +39,10 @@ pub spec fn is_black(rows: [List<u8>], x: Int, y: Int) -> Bool {
 pub spec fn has_column(rows: [List<u8>], x: Int, top: Int, bottom: Int) -> Bool {
   every y in top..bottom { is_black(rows, x, y) }
 }
+
+// Whether a dot is black, and has no white within the rim distance. A diagonal step counts as one.
+pub spec fn is_deep(rows: [List<u8>], x: Int, y: Int, rim: Int) -> Bool {
+  every near_y in y - rim..y + rim + 1 {
+    every near_x in x - rim..x + rim + 1 { is_black(rows, near_x, near_y) }
+  }
+}
