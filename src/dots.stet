@@ -40,9 +40,27 @@ pub spec fn has_column(rows: [List<u8>], x: Int, top: Int, bottom: Int) -> Bool 
   every y in top..bottom { is_black(rows, x, y) }
 }
 
-// Whether a dot is black, and has no white within the rim distance. A diagonal step counts as one.
-pub spec fn is_deep(rows: [List<u8>], x: Int, y: Int, rim: Int) -> Bool {
-  every near_y in y - rim..y + rim + 1 {
-    every near_x in x - rim..x + rim + 1 { is_black(rows, near_x, near_y) }
-  }
+// A page's rows, from its bytes in a file. The spare bits that end a row aren't dots, so they're
+// white.
+pub spec fn page_of(bytes: [u8], width: Int) -> [List<u8>] {
+  rows_of(bytes, row_size_of(width)).map(row => trimmed(row, width))
 }
+
+pub spec fn row_size_of(width: Int) -> Int { (width + 7) / 8 }
+
+pub spec fn trimmed(row: [u8], width: Int) -> [u8] {
+  opaque
+
+  claim result.size == row.size
+  claim every x in 0..8 * row.size { has_dot(result, x) == (x < width and has_dot(row, x)) }
+
+  range_list(0, row.size).map(i => row[i] & first_dots(width - 8 * i))
+}
+
+pub spec fn first_dots(count: Int) -> u8 {
+  if count <= 0 { 0 } else if count >= 8 { 0xff } else { ~(u8(0xff) >> count) }
+}
+
+pub spec fn black_dots(bytes: [u8]) -> Int { bytes.sum(byte => byte.count_ones()) }
+
+pub spec fn black_in_rows(rows: [List<u8>]) -> Int { rows.sum(row => black_dots(row)) }

@@ -5,7 +5,8 @@
 
 import cpu/simd512
 import ./bit_rows { Runs }
-import ./dots { has_center, has_dot, is_blank, is_deep }
+import ./dots { has_center, has_dot, is_blank }
+import ./rules { is_deep }
 import ./units { Dots }
 import ./window { Window }
 

@@ -1,6 +1,8 @@
 // The light patterns that replace an interior, and the one place where dots are removed.
 
 import cpu/simd512
+import ./dots { black_dots, byte_has_dot }
+import ./rules { is_in_pattern }
 
 // A pattern is a tile of 8 by 4 dots, repeated from the page's top left corner. Each byte of `tile`
 // is a row, starting with the highest, and a set bit is a dot that stays.
@@ -12,7 +14,11 @@ pub table Pattern | tile: u32 {
 }
 
 // The dots that stay, in any byte of row `y`.
-pub fn Pattern.kept_in_row(self, y: Size) -> u8 { @tile.be_bytes()[y % 4] }
+pub fn Pattern.kept_in_row(self, y: Size) -> u8 {
+  claim every x in 0..8 { byte_has_dot(result, x) == is_in_pattern(self, x, y) }
+
+  @tile.be_bytes()[y % 4]
+}
 
 // Whitens the dots of `row` that are in `interior` and not in `kept`. Returns how many it removed.
 pub simd fn lighten(edit row: [u8], interior: [u8], kept: u8) -> Int {
@@ -60,8 +66,6 @@ pub simd fn count_black(row: [u8]) -> Int {
 
   count
 }
-
-spec fn black_dots(row: [u8]) -> Int { row.sum(byte => byte.count_ones()) }
 
 proof fn word_has_its_bytes_dots(row: [u8], at: Size) {
   require at + 8 <= row.size

@@ -1,0 +1,27 @@
+part of rules
+
+// Counting a row's set bits counts its black dots.
+proof fn bits_are_dots(row: [u8], size: Int) {
+  require 0 <= size <= row.size
+  decreases size
+
+  claim black_dots(row[..size]) == range_list(0, 8 * size).count(x => has_dot(row, x))
+
+  if size > 0 {
+    bits_are_dots(row, size - 1)
+    at = 8 * size - 8
+    prove range_list(at, at + 8) == [at, at + 1, at + 2, at + 3, at + 4, at + 5, at + 6, at + 7]
+    prove row[size - 1].count_ones() == range_list(at, at + 8).count(x => has_dot(row, x))
+    prove range_list(0, 8 * size) == range_list(0, at) + range_list(at, at + 8)
+  }
+}
+
+proof fn fall_is_dots_removed(before: [u8], after: [u8]) {
+  require after.size == before.size
+  require every x in 0..8 * before.size { has_dot(before, x) or not has_dot(after, x) }
+
+  claim black_dots(before) - black_dots(after) == removed_dots(before, after)
+
+  bits_are_dots(before, before.size)
+  bits_are_dots(after, after.size)
+}

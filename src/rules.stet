@@ -1,0 +1,124 @@
+// What the filter has to do to a page, dot by dot, and the spec's promises that follow from that.
+
+part proofs/rules
+
+import ./dots { black_dots, black_in_rows, has_dot, is_black }
+import ./page { Style }
+import ./pattern { Pattern }
+
+// Whether a dot is black, and has no white within the rim distance. A diagonal step counts as one.
+pub spec fn is_deep(page: [List<u8>], x: Int, y: Int, rim: Int) -> Bool {
+  every near_y in y - rim..y + rim + 1 {
+    every near_x in x - rim..x + rim + 1 { is_black(page, near_x, near_y) }
+  }
+}
+
+pub spec fn is_in_pattern(pattern: Pattern, x: Int, y: Int) -> Bool {
+  match pattern {
+    :half => (x + y) % 2 == 0
+    :quarter => (x + 2 * y) % 4 == 0
+    :eighth => y % 2 == 0 and (x + y) % 4 == 0
+    :blank => false
+  }
+}
+
+// Whether `row` is what the page's row `y` becomes.
+pub spec fn is_hollowed_row(row: [u8], page: [List<u8>], y: Int, style: Style) -> Bool {
+  0 <= y < page.size and row.size == page[y].size and every x in 0..8 * row.size {
+    has_dot(row, x)
+      == if is_deep(page, x, y, style.rim) {
+        is_in_pattern(style.pattern, x, y)
+      } else {
+        is_black(page, x, y)
+      }
+  }
+}
+
+// Whether `rows` are what the page's rows become, from `top` on.
+pub spec fn is_hollowed(rows: [List<u8>], page: [List<u8>], top: Int, style: Style) -> Bool {
+  every k in 0..rows.size { is_hollowed_row(rows[k], page, top + k, style) }
+}
+
+// The rest of this file is about harm to a page. `before` is any page, and `after` is what it
+// becomes.
+spec fn becomes(before: [List<u8>], after: [List<u8>], style: Style) -> Bool {
+  after.size == before.size and is_hollowed(after, before, 0, style)
+}
+
+pub proof fn white_never_turns_black(
+  before: [List<u8>],
+  after: [List<u8>],
+  style: Style,
+  x: Int,
+  y: Int,
+) {
+  require becomes(before, after, style), not is_black(before, x, y)
+
+  claim not is_black(after, x, y)
+}
+
+// The white dot may be on the paper around the page.
+pub proof fn the_rim_is_kept(
+  before: [List<u8>],
+  after: [List<u8>],
+  style: Style,
+  white_x: Int,
+  white_y: Int,
+) {
+  require becomes(before, after, style), not is_black(before, white_x, white_y)
+
+  claim every y in white_y - style.rim..=white_y + style.rim {
+    every x in white_x - style.rim..=white_x + style.rim {
+      is_black(after, x, y) == is_black(before, x, y)
+    }
+  }
+}
+
+// A line crosses a stroke, from one white dot to another. It may go across, down or diagonally.
+pub proof fn thin_strokes_are_untouched(
+  before: [List<u8>],
+  after: [List<u8>],
+  style: Style,
+  x: Int,
+  y: Int,
+  right: Int,
+  down: Int,
+  thickness: Int,
+) {
+  require becomes(before, after, style), -1 <= right <= 1, -1 <= down <= 1
+  require not is_black(before, x, y)
+  require not is_black(before, x + (thickness + 1) * right, y + (thickness + 1) * down)
+  require thickness <= 2 * style.rim
+
+  claim every step in 1..=thickness {
+    is_black(after, x + step * right, y + step * down)
+      == is_black(before, x + step * right, y + step * down)
+  } by {
+    cases right, down
+  }
+}
+
+// The report gives the fall in the number of black dots. That's the number of dots that turned
+// white.
+pub proof fn the_saving_is_exact(before: [List<u8>], after: [List<u8>], style: Style) {
+  require becomes(before, after, style)
+
+  claim black_in_rows(before) - black_in_rows(after)
+    == range_list(0, before.size).sum(y => removed_dots(before[y], after[y]))
+
+  prove every y in 0..before.size {
+    removed_dots(before[y], after[y]) == black_dots(before[y]) - black_dots(after[y])
+  } by {
+    prove every x in 0..8 * before[y].size {
+      has_dot(before[y], x) or not has_dot(after[y], x)
+    } by {
+      white_never_turns_black(before, after, style, x, y)
+    }
+
+    fall_is_dots_removed(before[y], after[y])
+  }
+}
+
+spec fn removed_dots(before: [u8], after: [u8]) -> Int {
+  range_list(0, 8 * before.size).count(x => has_dot(before, x) and not has_dot(after, x))
+}
