@@ -22,7 +22,10 @@ pub type Input {
   buffer: List<u8>,
   start: Size = 0,
   end: Size = 0,
+
+  pub readonly received: ProofOnly<List<u8>> = proof_only([]),  // What all the reads have given.
 }
+  claim @start <= @end <= @buffer.size
 
 // Reads standard input if there's no path.
 pub fn Input.open(path: Path?, buffer_size: Size = piece_size) -> Input {
@@ -45,6 +48,8 @@ pub fn Input.buffered(self) -> edit [u8] { @buffer[@start..@end] }
 pub fn Input.skip(edit self, count: Size) {
   require count <= @end - @start
 
+  claim @buffered() == (old self).buffered()[count..]
+
   @start += count
 }
 
@@ -61,10 +66,30 @@ pub fn Input.seek(edit self, position: Size) {
 
 // Waits until at least `count` bytes are buffered. Returns false if the input ends first.
 pub fn Input.fill(edit self, count: Size) -> Bool {
+  // What's buffered stays as it is, with any edits, and whatever is read goes after it.
+  claim if succeeds {
+    (old @received).is_prefix_of(@received)
+      and @buffered() == (old self).buffered() + @received[old @received.size..]
+  }
+
+  claim if succeeds { result == (@buffered().size >= count) }
+
+  // A regular file never seems to end before the size that it had at first.
+  claim if succeeds and not result and @file is not none and @file_size is some(size) {
+    @bytes_read == size
+  }
+
+  // The buffer's size depends on what's asked for, and not on how much has been read.
+  claim @buffer.size <= max(old @buffer.size, max(@buffer_size, count + count / 4))
+
   while @end - @start < count {
+    invariant (old @received).is_prefix_of(@received)
+    invariant @buffered() == (old self).buffered() + @received[old @received.size..]
+
     @make_room(count)
     arrived = @read_piece()
     if arrived == 0 { return false }
+    @received = proof_only(@received + @buffer[@end..@end + arrived])
     @end += arrived
     @bytes_read += arrived
   }
@@ -73,6 +98,9 @@ pub fn Input.fill(edit self, count: Size) -> Bool {
 }
 
 fn Input.make_room(edit self, wanted: Size) {
+  claim @buffered() == (old self).buffered()
+  claim @buffer.size <= max(old @buffer.size, max(@buffer_size, wanted + wanted / 4))
+
   // Bytes are moved to the front when that's cheap for the room that it makes, or is needed.
   held = @end - @start
   if @start > 0 and (held <= @start or @end == @buffer.size) {
@@ -88,6 +116,9 @@ fn Input.make_room(edit self, wanted: Size) {
 
 // Returns how many bytes arrived, which is 0 at the end of the input.
 fn Input.read_piece(edit self) -> Size {
+  claim @buffer.size == old @buffer.size and @buffered() == (old self).buffered()
+  claim if succeeds { @end + result <= @buffer.size }
+
   edit room = @buffer[@end..]
   file = @file else return read_stdin(edit room)
   size = @file_size else return read_stream(file, @bytes_read, edit room)
