@@ -79,6 +79,8 @@ fn filter_page(
 
   write(header.text())
   while not filter.is_done() {
+    invariant filter.is_done() or filter.can_resume(input.buffered())
+
     if not input.fill(filter.bytes_needed()) { fail Damage.cut_short }
     used = filter.push(edit input.buffered(), write)
     input.skip(used)

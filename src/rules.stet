@@ -2,7 +2,7 @@
 
 part proofs/rules
 
-import ./dots { black_dots, black_in_rows, has_dot, is_black }
+import ./dots { black_dots, black_in_rows, has_dot, is_black, page_of, row_size_of, rows_of }
 import ./page { Style }
 import ./pattern { Pattern }
 
@@ -37,6 +37,34 @@ pub spec fn is_hollowed_row(row: [u8], page: [List<u8>], y: Int, style: Style) -
 // Whether `rows` are what the page's rows become, from `top` on.
 pub spec fn is_hollowed(rows: [List<u8>], page: [List<u8>], top: Int, style: Style) -> Bool {
   every k in 0..rows.size { is_hollowed_row(rows[k], page, top + k, style) }
+}
+
+// A page as it is in the input, after its header.
+pub spec data Sheet { width: Int, height: Int, bytes: List<u8> }
+
+pub spec fn Sheet.is_whole(self) -> Bool {
+  @width > 0 and @bytes.size == @height * row_size_of(@width)
+}
+
+// Whether `output` is what the sheet's rows from `top` up to `bottom` become, `black` is how many
+// black dots they had, and `removed` is how many fewer they have now.
+pub spec fn Sheet.yields(
+  self,
+  top: Int,
+  bottom: Int,
+  style: Style,
+  output: [u8],
+  black: Int,
+  removed: Int,
+) -> Bool {
+  opaque
+
+  page = page_of(@bytes, @width)
+  0 <= top <= bottom <= page.size
+    and output.size == (bottom - top) * row_size_of(@width)
+    and is_hollowed(rows_of(output, row_size_of(@width)), page, top, style)
+    and black == black_in_rows(page[top..bottom])
+    and removed == black - black_dots(output)
 }
 
 // The rest of this file is about harm to a page. `before` is any page, and `after` is what it

@@ -4,8 +4,6 @@ pub proof fn row_is_slice(bytes: [u8], size: Int, y: Int) {
   require size > 0, 0 <= y, (y + 1) * size <= bytes.size
 
   claim y < rows_of(bytes, size).size and rows_of(bytes, size)[y] == bytes[y * size..(y + 1) * size]
-
-  unfold rows_of(bytes, size)
 }
 
 // An edit inside one row leaves the other rows alone.
@@ -19,12 +17,37 @@ pub proof fn one_row_edited(before: [u8], after: [u8], size: Int, y: Int) {
     == rows_of(before, size).with_item_at(y, after[y * size..(y + 1) * size])
 
   row_is_slice(after, size, y)
-  prove every other in 0..before.size / size {
-    other == y or rows_of(after, size)[other] == rows_of(before, size)[other]
-  } by {
-    row_is_slice(after, size, other)
-    row_is_slice(before, size, other)
-    if other < y { mul_monotonic(other + 1, y, size) }
-    if other > y { mul_monotonic(y + 1, other, size) }
+}
+
+pub proof fn rows_of_slice(bytes: [u8], size: Int, top: Int, bottom: Int) {
+  require size > 0, 0 <= top <= bottom, bottom * size <= bytes.size
+
+  claim 0 <= top * size <= bottom * size and bottom <= rows_of(bytes, size).size
+  claim rows_of(bytes[top * size..bottom * size], size) == rows_of(bytes, size)[top..bottom]
+}
+
+pub proof fn rows_of_join(a: [u8], b: [u8], size: Int, a_rows: Int, b_rows: Int) {
+  require size > 0, a.size == a_rows * size, b.size == b_rows * size
+
+  claim rows_of(a, size).size == a_rows and rows_of(b, size).size == b_rows
+  claim rows_of(a + b, size) == rows_of(a, size) + rows_of(b, size)
+
+  rows_of_slice(a + b, size, 0, a_rows)
+  rows_of_slice(a + b, size, a_rows, a_rows + b_rows)
+}
+
+pub proof fn rows_have_all_dots(bytes: [u8], size: Int, count: Int) {
+  require size > 0, count >= 0, bytes.size == count * size
+  decreases count
+
+  claim black_in_rows(rows_of(bytes, size)) == black_dots(bytes)
+
+  prove rows_of(bytes, size).size == count
+
+  if count > 0 {
+    above = bytes[..(count - 1) * size]
+    rows_have_all_dots(above, size, count - 1)
+    rows_of_slice(bytes, size, 0, count - 1)
+    row_is_slice(bytes, size, count - 1)
   }
 }
