@@ -2,11 +2,13 @@
 
 import io
 import ./bands { Page, Plan }
+import ./dots { row_size_of }
 import ./input { Input }
 import ./packing
 import ./page { Filter, Style, Tally }
 import ./pbm { Damage, Header, HeaderParser }
 import ./report
+import ./rules { Sheet }
 
 pub data BadPage { number: Int, damage: Damage }
 
@@ -25,7 +27,8 @@ pub fn filter_pages(
     while read_header(edit input) is some(header) {
       if sharing is some(plan) and print_batch(edit input, header, plan, edit totals) { continue }
 
-      tally = filter_page(edit input, header, style, write)
+      var written: ProofOnly<List<u8>> = proof_only([])
+      tally = filter_page(edit input, header, style, write, edit written)
       totals.pages += 1
       totals.tally.add(tally)
       io.print_error(report.page_line(totals.pages, tally))
@@ -72,19 +75,102 @@ fn filter_page(
   header: Header,
   style: Style,
   write: fn([u8]) fails io.Error,
+  edit written: ProofOnly<List<u8>>,
 ) -> Tally {
+  proved require written.is_empty()
+
+  // It takes exactly one page's bytes from the input. It writes the header and what that page
+  // becomes, and returns their tally.
+  claim if succeeds {
+    stream = (old input).buffered() + input.received[old input.received.size..]
+    size = header.height * row_size_of(header.width)
+    size <= stream.size
+      and input.buffered() == stream[size..]
+      and written.starts_with(header.text())
+      and Sheet { width: header.width, height: header.height, bytes: stream[..size] }.yields(
+        0,
+        header.height,
+        style,
+        written[header.text().size..],
+        result.black,
+        result.removed,
+      )
+  }
+
   // The window isn't made until a row has really come, so a false width can't use up the memory.
   if not input.fill(packing.byte_count(header.width)) { fail Damage.cut_short }
   var filter = Filter(header.width, header.height, style)
 
-  write(header.text())
+  pass_on(header.text(), write, edit written)
+  spec heading = written
   while not filter.is_done() {
+    spec stream = (old input).buffered() + input.received[old input.received.size..]
+
     invariant filter.is_done() or filter.can_resume(input.buffered())
+    invariant (filter.width, filter.height, filter.style, filter.end)
+      == (header.width, header.height, style, header.height)
+    invariant filter.first_row == 0 and heading.is_prefix_of(written)
+    invariant (old input.received).is_prefix_of(input.received)
+    invariant stream == filter.input + input.buffered()[filter.held_size()..]
+    invariant if filter.is_done() {
+      filter.input.size == header.height * row_size_of(header.width)
+    }
+
+    invariant every sheet: Sheet {
+      if filter.has_read(sheet) {
+        sheet.yields(
+          0,
+          filter.finished,
+          style,
+          written[heading.size..],
+          filter.tally.black,
+          filter.tally.removed,
+        )
+      }
+    }
 
     if not input.fill(filter.bytes_needed()) { fail Damage.cut_short }
-    used = filter.push(edit input.buffered(), write)
+    spec was = filter
+    spec above = written
+    used = filter.push(edit input.buffered(), rows => pass_on(rows, write, edit written))
+    prove every sheet: Sheet {
+      if filter.has_read(sheet) {
+        sheet.yields(
+          0,
+          filter.finished,
+          style,
+          written[heading.size..],
+          filter.tally.black,
+          filter.tally.removed,
+        )
+      }
+    } by {
+      prove was.has_read(sheet)
+      rules.parts_add_up(
+        sheet,
+        style,
+        0,
+        was.finished,
+        filter.finished,
+        above[heading.size..],
+        was.tally.black,
+        was.tally.removed,
+        written[above.size..],
+        filter.tally.black - was.tally.black,
+        filter.tally.removed - was.tally.removed,
+      )
+      prove written[heading.size..] == above[heading.size..] + written[above.size..]
+    }
+
     input.skip(used)
   }
 
+  prove filter.has_read(Sheet { width: header.width, height: header.height, bytes: filter.input })
   filter.tally
+}
+
+// A claim can't name the calls of `write`, so a page's bytes all go through here to be recorded.
+fn pass_on(bytes: [u8], write: fn([u8]) fails io.Error, edit written: ProofOnly<List<u8>>) {
+  write(bytes)
+  written = proof_only(written + bytes)
 }

@@ -67,10 +67,63 @@ pub spec fn Sheet.yields(
     and removed == black - black_dots(output)
 }
 
+// A page may be filtered in parts, whose bytes are joined and whose tallies are added.
+pub proof fn parts_add_up(
+  sheet: Sheet,
+  style: Style,
+  top: Int,
+  middle: Int,
+  bottom: Int,
+  upper: [u8],
+  upper_black: Int,
+  upper_removed: Int,
+  lower: [u8],
+  lower_black: Int,
+  lower_removed: Int,
+) {
+  require sheet.is_whole()
+  require sheet.yields(top, middle, style, upper, upper_black, upper_removed)
+  require sheet.yields(middle, bottom, style, lower, lower_black, lower_removed)
+
+  claim sheet.yields(
+    top,
+    bottom,
+    style,
+    upper + lower,
+    upper_black + lower_black,
+    upper_removed + lower_removed,
+  )
+
+  unfold sheet.yields(top, middle, style, upper, upper_black, upper_removed)
+  unfold sheet.yields(middle, bottom, style, lower, lower_black, lower_removed)
+  dots.rows_of_join(upper, lower, row_size_of(sheet.width), middle - top, bottom - middle)
+  unfold sheet.yields(
+    top,
+    bottom,
+    style,
+    upper + lower,
+    upper_black + lower_black,
+    upper_removed + lower_removed,
+  )
+}
+
 // The rest of this file is about harm to a page. `before` is any page, and `after` is what it
 // becomes.
 spec fn becomes(before: [List<u8>], after: [List<u8>], style: Style) -> Bool {
   after.size == before.size and is_hollowed(after, before, 0, style)
+}
+
+// So each of these promises holds for the bytes that a sheet yields, and for their tally.
+pub proof fn promises_apply(sheet: Sheet, style: Style, output: [u8], black: Int, removed: Int) {
+  require sheet.is_whole(), sheet.yields(0, sheet.height, style, output, black, removed)
+
+  spec before = page_of(sheet.bytes, sheet.width)
+  spec after = rows_of(output, row_size_of(sheet.width))
+  claim becomes(before, after, style)
+  claim black == black_in_rows(before) and removed == black - black_in_rows(after)
+
+  unfold sheet.yields(0, sheet.height, style, output, black, removed)
+  dots.rows_have_all_dots(output, row_size_of(sheet.width), sheet.height)
 }
 
 pub proof fn white_never_turns_black(
