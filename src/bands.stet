@@ -12,6 +12,7 @@ import ./packing
 import ./page { Filter, Style, Tally }
 import ./pbm { Header, HeaderParser }
 import ./report
+import ./rules { Sheet }
 
 // Each core needs a buffer, and the memory's speed soon limits what another one adds.
 const max_cores = 4
@@ -31,6 +32,13 @@ pub data Page { number: Int, header: Header, start: Size }
 fn Page.row_size(self) -> Size { packing.byte_count(@header.width) }
 
 pub fn Page.end(self) -> Int { @start + @header.height * @row_size() }
+
+// The page, in a file that has these contents.
+spec fn Page.sheet(self, contents: [u8]) -> Sheet {
+  require 0 <= @start <= @end() <= contents.size
+
+  Sheet { width: @header.width, height: @header.height, bytes: contents[@start..@end()] }
+}
 
 pub data Plan { style: Style, cores: Size, buffer_size: Size }
 
@@ -95,6 +103,36 @@ pub fn Plan.print(self, file: io.File, pages: [Page]) -> Tally {
 }
 
 fn print_band(file: io.File, band: Band, style: Style, edit buffer: [u8]) {
+  // Nothing is printed unless the read filled its part of the buffer, so no stale row goes out.
+  claim before Stdout.write(_) {
+    any io.File.read_at(_, _, into) returned count { count == into.size }
+  }
+
+  claim io.File.read_at.calls.size <= 1
+
+  // It prints what the band's rows in the file become, after any header, and counts their tally.
+  claim never uses files except [files.read]
+  claim every contents: List<u8> {
+    if succeeds and io.holds(file.name, contents) and band.page.end() <= contents.size {
+      heading = if band.top == 0 { band.page.header.text() } else { "" }
+      io.printed() is some(printed)
+        and printed.starts_with(heading)
+        and any Turns.count(counted, tally) returned _ {
+          counted == band
+            and band.page.sheet(contents).yields(
+              band.top,
+              band.bottom,
+              style,
+              printed[heading.size..],
+              tally.black,
+              tally.removed,
+            )
+        }
+    }
+  }
+
+  claim Turns.count.calls.size <= 1
+
   (page, header) = (band.page, band.page.header)
   var filter = Filter.for_band(header.width, header.height, style, band.top, band.bottom)
   edit bytes = buffer[..(filter.input_end() - filter.first_held()) * page.row_size()]
