@@ -44,6 +44,11 @@ pub data Plan { style: Style, cores: Size, buffer_size: Size }
 
 // Returns none if one core would be as fast.
 pub fn plan(style: Style, file_size: Size) -> Plan? {
+  // The buffers take at most 1 MB in all, however large the file is.
+  claim if result is some(chosen) {
+    chosen.style == style and chosen.cores * chosen.buffer_size <= 1024 * 1024
+  }
+
   if file_size < min_batch_bands * piece_size { return none }
 
   // A pipe takes far longer than the filter does, and longer still if cores take turns to fill it.
@@ -64,6 +69,12 @@ fn Plan.band_height(self, page: Page) -> Size { @buffer_size / page.row_size() -
 // Lists `first` and the pages after it, for as long as they're whole and worth sharing out. Damage
 // only ends the list, and is reported when the caller reads on from there.
 pub fn Plan.batch(self, file: io.File, file_size: Size, first: Page) -> List<Page> {
+  claim if succeeds {
+    result.size <= max_batch_pages
+      and (result.is_empty() or result[0] == first)
+      and every at, page in result { page.number == first.number + at and page.end() <= file_size }
+  }
+
   var pages = List<Page>(), page = first
   while pages.size < max_batch_pages and @suits(page) and page.end() <= file_size {
     pages.push(page)
@@ -90,6 +101,8 @@ fn page_after(page: Page, file: io.File) -> Page? {
 
 // Prints the pages and their lines of the report, and returns their tally.
 pub fn Plan.print(self, file: io.File, pages: [Page]) -> Tally {
+  claim before print_band(_, _, style, _) { style == @style }
+
   with Turns = Progress {} {
     cores.each(@cores, _ => {
       var buffer = List.filled(@buffer_size, u8(0))
@@ -132,6 +145,13 @@ fn print_band(file: io.File, band: Band, style: Style, edit buffer: [u8]) {
   }
 
   claim Turns.count.calls.size <= 1
+
+  // A page's line has the sum of its bands' tallies, and only comes after the last of them.
+  claim before report.page_line(number, tally) {
+    number == band.page.number
+      and band.bottom == band.page.header.height
+      and last Turns.count returned tally
+  }
 
   (page, header) = (band.page, band.page.header)
   var filter = Filter.for_band(header.width, header.height, style, band.top, band.bottom)
@@ -176,6 +196,24 @@ const turns = tasks.Notify.new()
 fn turn_came(turn: Size) -> tasks.Notify { turns.derive(turn) }
 
 fn Progress.next_band(edit self, plan: Plan, pages: [Page]) -> Band? {
+  // Each band begins where the last one ended, so every row of every page is dealt once, in order.
+  claim (result is none) == (old @page >= pages.size)
+  claim if result is some(band) {
+    band.page == pages[old @page]
+      and band.top == old @top
+      and band.bottom <= band.page.header.height
+      and (@page, @top)
+        == if band.bottom == band.page.header.height {
+          (old @page + 1, 0)
+        } else {
+          (old @page, band.bottom)
+        }
+  }
+
+  claim if result is some(band) {
+    band.turn == old @bands_dealt and @bands_dealt == band.turn + 1
+  }
+
   page = try pages.get(@page)
   bottom = min(@top + plan.band_height(page), page.header.height)
   band = Band { turn: @bands_dealt, page, top: @top, bottom }
@@ -189,6 +227,10 @@ fn Progress.is_up(self, turn: Size) -> Bool { @bands_printed == turn }
 
 // Adds the tally of the band whose turn it is, and returns its page's so far.
 fn Progress.count(edit self, band: Band, tally: Tally) -> Tally {
+  claim result == @page_tally
+    and result.is_sum_of(if band.top == 0 { Tally {} } else { old @page_tally }, tally)
+  claim @batch_tally.is_sum_of(old @batch_tally, tally)
+
   if band.top == 0 { @page_tally = Tally {} }
   @page_tally.add(tally)
   @batch_tally.add(tally)

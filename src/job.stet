@@ -22,16 +22,31 @@ pub fn filter_pages(
   sharing: Plan?,
   write: fn([u8]) fails io.Error,
 ) -> Totals {
+  claim before filter_page(_, _, used, _, _) { used == style }
+
+  // The total is the sum over all the pages and batches.
+  claim if succeeds {
+    result.tally.removed
+      == filter_page.calls.sum(call => call.result?.removed else 0)
+        + Plan.print.calls.sum(call => call.result?.removed else 0)
+  }
+
+  claim if succeeds {
+    result.tally.black
+      == filter_page.calls.sum(call => call.result?.black else 0)
+        + Plan.print.calls.sum(call => call.result?.black else 0)
+  }
+
+  // The job only succeeds if every page did, and the input then ended between pages.
+  claim if succeeds {
+    filter_page never failed and Plan.print never failed and last read_header returned none
+  }
+
   var totals = Totals {}
   {
     while read_header(edit input) is some(header) {
       if sharing is some(plan) and print_batch(edit input, header, plan, edit totals) { continue }
-
-      var written: ProofOnly<List<u8>> = proof_only([])
-      tally = filter_page(edit input, header, style, write, edit written)
-      totals.pages += 1
-      totals.tally.add(tally)
-      io.print_error(report.page_line(totals.pages, tally))
+      write_page(edit input, header, style, write, edit totals)
     }
 
     if totals.pages == 0 { fail Damage.no_pages }
@@ -68,6 +83,25 @@ fn print_batch(edit input: Input, header: Header, plan: Plan, edit totals: Total
   totals.pages = last.number
   input.seek(last.end())
   true
+}
+
+// Writes the page whose header has just been read, on this core, and reports it.
+fn write_page(
+  edit input: Input,
+  header: Header,
+  style: Style,
+  write: fn([u8]) fails io.Error,
+  edit totals: Totals,
+) {
+  claim before report.page_line(number, tally) {
+    number == old totals.pages + 1 and last filter_page returned tally
+  }
+
+  var written: ProofOnly<List<u8>> = proof_only([])
+  tally = filter_page(edit input, header, style, write, edit written)
+  totals.pages += 1
+  totals.tally.add(tally)
+  io.print_error(report.page_line(totals.pages, tally))
 }
 
 fn filter_page(

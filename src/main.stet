@@ -27,6 +27,20 @@ Options is cli.Cli {
 }
 
 fn run(options: Options) {
+  claim before job.filter_pages(_, style, sharing, _) {
+    style == Style { rim: options.rim, pattern: options.pattern }
+      and if sharing is some(plan) { plan.style == style }
+  }
+
+  // The total is the job's own, and only comes once the job and its output have both succeeded.
+  claim before report.total_line(pages, tally) {
+    last job.filter_pages returned totals
+      and totals == Totals { pages, tally }
+      and io.save_or_print returned _
+  }
+
+  claim if succeeds { report.total_line called }
+
   // The removed dots can't be put back, so the original has to survive.
   if options.file?.path() is some(source) and options.out?.path() is some(target) {
     if io.is_same_file(source, target) { fail cli.invalid("hollow", "--out is the input file") }
@@ -50,6 +64,9 @@ fn run(options: Options) {
 }
 
 fn main() -> u8 {
+  // A job that fails never exits with 0.
+  claim if run failed _ { result != 0 }
+
   options = cli.read<Options>("hollow") catch e { return cli.report(e) }
   run(options) catch failure {
     return match failure {

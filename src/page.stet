@@ -17,8 +17,14 @@ pub data Style { rim: Dots, pattern: Pattern }
 pub data Tally { black: Int = 0, removed: Int = 0 }
 
 pub fn Tally.add(edit self, other: Tally) {
+  claim @is_sum_of(old self, other)
+
   @black += other.black
   @removed += other.removed
+}
+
+pub spec fn Tally.is_sum_of(self, a: Tally, b: Tally) -> Bool {
+  @black == a.black + b.black and @removed == a.removed + b.removed
 }
 
 pub type Filter {
@@ -166,6 +172,9 @@ fn Filter.advance(edit self, edit bytes: [u8]) -> Step {
   claim if @is_done() {
     @input.size == (@input_end() - @first_row) * row_size_of(@width)
   }
+
+  // It never holds more than two rims of rows.
+  claim @held_size() <= 2 * @style.rim * row_size_of(@width)
 
   // If it's given all that it needs, it finishes.
   claim if bytes.size >= (@input_end() - (old self).first_held()) * row_size_of(@width) {

@@ -9,6 +9,14 @@ pub fn total_line(pages: Int, tally: Tally) -> Text {
 }
 
 fn describe(tally: Tally) -> Text {
+  claim result.starts_with(
+    "saved ".bytes
+      + decimal_with_commas(tally.removed)
+      + " of "
+      + decimal_with_commas(tally.black)
+      + " black dots"
+  )
+
   counts = "saved {tally.removed.with_commas()} of {tally.black.with_commas()} black dots"
   if tally.black == 0 { return counts }
 
