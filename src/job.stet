@@ -1,5 +1,7 @@
 // Runs a stream of PBM pages through the filter.
 
+part proofs/job
+
 import io
 import ./bands { Page, Plan }
 import ./dots { row_size_of }
@@ -150,52 +152,14 @@ fn filter_page(
       filter.input.size == header.height * row_size_of(header.width)
     }
 
-    invariant every sheet: Sheet {
-      if filter.has_read(sheet) {
-        sheet.yields(
-          0,
-          filter.finished,
-          style,
-          written[heading.size..],
-          filter.tally.black,
-          filter.tally.removed,
-        )
-      }
-    }
+    invariant has_yielded(filter, written[heading.size..])
 
     if not input.fill(filter.bytes_needed()) { fail Damage.cut_short }
     spec was = filter
     spec above = written
     used = filter.push(edit input.buffered(), rows => pass_on(rows, write, edit written))
-    prove every sheet: Sheet {
-      if filter.has_read(sheet) {
-        sheet.yields(
-          0,
-          filter.finished,
-          style,
-          written[heading.size..],
-          filter.tally.black,
-          filter.tally.removed,
-        )
-      }
-    } by {
-      prove was.has_read(sheet)
-      rules.parts_add_up(
-        sheet,
-        style,
-        0,
-        was.finished,
-        filter.finished,
-        above[heading.size..],
-        was.tally.black,
-        was.tally.removed,
-        written[above.size..],
-        filter.tally.black - was.tally.black,
-        filter.tally.removed - was.tally.removed,
-      )
-      prove written[heading.size..] == above[heading.size..] + written[above.size..]
-    }
-
+    proof one_more_push(was, filter, above[heading.size..], written[above.size..])
+    prove written[heading.size..] == above[heading.size..] + written[above.size..]
     input.skip(used)
   }
 
