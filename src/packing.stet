@@ -16,8 +16,6 @@ pub fn clear_spare_bits(edit rows: [u8], width: Dots) {
       row.size - 1,
       row[row.size - 1] & dots.first_dots(width + 8 - 8 * row.size),
     )
-  } by {
-    unfold trimmed(row, width)
   }
 
   if width % 8 == 0 { return }

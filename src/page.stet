@@ -192,7 +192,6 @@ fn Filter.advance(edit self, edit bytes: [u8]) -> Step {
   spec arrived = rows[(@taken - top) * size..]
   packing.clear_spare_bits(edit rows[(@taken - top) * size..], @width)
   spec cleared = rows
-  prove rows == held + rows[(@taken - top) * size..]
   proof dots.rows_of_join(held, rows[(@taken - top) * size..], size, @taken - top, taken - @taken)
   prove rows_of(cleared, size) == rows_of(held, size) + page_of(arrived, @width)
   proof more_is_recorded(@page, @first_row, @input, @width, arrived, taken - @taken)
@@ -276,11 +275,11 @@ fn Filter.hollow(edit self, edit rows: [u8], top: Size) {
     invariant rows.size == old rows.size and finder.rim() == rim and @searched >= old @searched
     invariant is_caught_up(finder.rows(), @page, rim, @searched, @heavy_end)
     invariant is_untouched(now, @page, top, min(@searched, @heavy_end))
-    invariant every y in top..min(@finished, @taken) { now[y - top] == source[y - top] }
     invariant every y in @finished..min(@searched, @taken) {
       is_hollowed_row(now[y - top], @page, y, @style)
     }
 
+    // A skip may run past the rows that can be finished, so the next call has to know why.
     invariant every y in max(@taken - rim, @finished)..@searched {
       is_ruled_out(@page, y, rim, size)
     }

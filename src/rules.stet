@@ -94,17 +94,7 @@ pub proof fn parts_add_up(
     upper_removed + lower_removed,
   )
 
-  unfold sheet.yields(top, middle, style, upper, upper_black, upper_removed)
-  unfold sheet.yields(middle, bottom, style, lower, lower_black, lower_removed)
   dots.rows_of_join(upper, lower, row_size_of(sheet.width), middle - top, bottom - middle)
-  unfold sheet.yields(
-    top,
-    bottom,
-    style,
-    upper + lower,
-    upper_black + lower_black,
-    upper_removed + lower_removed,
-  )
 }
 
 // The rest of this file is about harm to a page. `before` is any page, and `after` is what it
@@ -122,7 +112,6 @@ pub proof fn promises_apply(sheet: Sheet, style: Style, output: [u8], black: Int
   claim becomes(before, after, style)
   claim black == black_in_rows(before) and removed == black - black_in_rows(after)
 
-  unfold sheet.yields(0, sheet.height, style, output, black, removed)
   dots.rows_have_all_dots(output, row_size_of(sheet.width), sheet.height)
 }
 
@@ -174,8 +163,6 @@ pub proof fn thin_strokes_are_untouched(
   claim every step in 1..=thickness {
     is_black(after, x + step * right, y + step * down)
       == is_black(before, x + step * right, y + step * down)
-  } by {
-    cases right, down
   }
 }
 
@@ -190,12 +177,6 @@ pub proof fn the_saving_is_exact(before: [List<u8>], after: [List<u8>], style: S
   prove every y in 0..before.size {
     removed_dots(before[y], after[y]) == black_dots(before[y]) - black_dots(after[y])
   } by {
-    prove every x in 0..8 * before[y].size {
-      has_dot(before[y], x) or not has_dot(after[y], x)
-    } by {
-      white_never_turns_black(before, after, style, x, y)
-    }
-
     fall_is_dots_removed(before[y], after[y])
   }
 }

@@ -64,12 +64,8 @@ pub simd fn Window.push(edit self, row: [u8], edit columns: [u8]) -> Bool {
   simd512.enable()
   size = row.size
   at = @next_slot * size
-  proof dots.row_is_slice(@slots, size, @next_slot)
   @next_slot += 1
   @rows = proof_only(@rows + [row])
-  prove every x in 0..8 * size {
-    every y in 0..old @rows.size { dots.is_black(@rows, x, y) == dots.is_black(old @rows, x, y) }
-  }
 
   if @next_slot < @height {
     proof dots.row_is_slice(@slots, size, @next_slot)
@@ -81,21 +77,20 @@ pub simd fn Window.push(edit self, row: [u8], edit columns: [u8]) -> Bool {
 
   // The block is complete, so the window covers none of the previous one.
   has_changed = combine(row, edit @slots[at..], edit @block_so_far, row, edit columns)
-  proof dots.one_row_edited(old @slots, @slots, size, @height - 1)
   spec block_start = @rows.size - @height
   prove rows_of(@slots, size) == @rows[block_start..]
 
   // The first slot is about to be reused, so that one is left alone.
   for slot in reverse 1..@height - 1 {
-    invariant @slots.size == @height * size
     invariant every k in 1..slot { rows_of(@slots, size)[k] == @rows[block_start + k] }
+
+    // Each slot that's done holds the block's rows from there on, combined.
     invariant every k in max(slot, 1)..@height {
       is_combined(rows_of(@slots, size)[k], @rows, block_start + k, @rows.size)
     }
 
     spec earlier = @slots
     proof dots.row_is_slice(@slots, size, slot)
-    proof dots.row_is_slice(@slots, size, slot + 1)
     edit pair = @slots[slot * size..(slot + 2) * size]
     intersect(edit pair[..size], pair[size..])
     proof dots.one_row_edited(earlier, @slots, size, slot)
@@ -125,7 +120,6 @@ inline fn combine(
   var changes = u8(0)
   for i in 0..row.size {
     invariant (changes == 0) == (columns[..i] == (old columns)[..i])
-    invariant columns[i..] == (old columns)[i..]
 
     slot[i] = row[i]
     block_so_far[i] &= row[i]

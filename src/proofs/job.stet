@@ -35,7 +35,6 @@ proof fn one_more_push(was: Filter, now: Filter, above: [u8], rows: [u8]) {
       sheet.yields(0, now.finished, now.style, above + rows, now.tally.black, now.tally.removed)
     }
   } by {
-    prove was.has_read(sheet)
     rules.parts_add_up(
       sheet,
       now.style,

@@ -225,7 +225,6 @@ proof fn rows_are_final(filter: Filter, sheet: Sheet, bottom: Int, output: [u8])
   prove every y in top..bottom {
     is_hollowed_row(rows_of(output, size)[y - top], whole, y, filter.style)
   } by {
-    prove is_hollowed_row(rows_of(output, size)[y - top], filter.page, y, filter.style)
     prove every x in 0..8 * size {
       is_deep(whole, x, y, rim) == is_deep(filter.page, x, y, rim)
     } by {

@@ -10,9 +10,7 @@ proof fn bits_are_dots(row: [u8], size: Int) {
   if size > 0 {
     bits_are_dots(row, size - 1)
     at = 8 * size - 8
-    prove range_list(at, at + 8) == [at, at + 1, at + 2, at + 3, at + 4, at + 5, at + 6, at + 7]
     prove row[size - 1].count_ones() == range_list(at, at + 8).count(x => has_dot(row, x))
-    prove range_list(0, 8 * size) == range_list(0, at) + range_list(at, at + 8)
   }
 }
 
