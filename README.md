@@ -51,6 +51,8 @@ It uses up to four cores when it prints a large file's pages to anything but a p
 other work is keeping the cores busy, one is faster, so set `STET_CORES=1`.
 
 ## What's proved
+A large file's pages are shared among cores in *batches*, and each page is cut into *bands* of rows.
+
 `src/rules.stet` says, dot by dot, what a page has to become. A dot with no white within the rim
 distance takes the pattern, and every other dot stays as it is. For every page, rim and pattern:
 - The rows that are written are exactly that, however the input is cut into pieces. That covers the
@@ -60,14 +62,17 @@ distance takes the pattern, and every other dot stays as it is. For every page, 
 - The black dots and the saving that are counted for a page, or for a band, are exact. The saving is
   the number of dots that turned from black to white.
 - On one core, each page's line in the report is made from its own counts, and the total from their
-  sum. On several, a band's counts are added to its page's and its batch's, and the total has each
-  batch's. The text gives those two numbers.
+  sum. On several, a band's counts are added to its page's and its batch's, and the total has what
+  each batch returns. Each line's text gives the two counts.
 
 And of a job as a whole:
-- A page with bytes missing never succeeds, and a band that was only partly read is never printed.
-- A job in which a page, a read or the output fails gets no total, and doesn't exit with 0.
-- The cores' buffers take at most 1 MB in all, and a batch lists at most 512 pages. The filter holds
-  at most two rims of rows between reads, and the input's buffer only grows with what's asked of it.
+- On one core, a page with bytes missing never succeeds. On several, a band that was only partly
+  read is never printed.
+- If a page or a batch fails, or reading the input or saving the output reports a failure, the job
+  gets no total, and doesn't exit with 0.
+- The plan for sharing a file gives the cores at most 1 MB of buffers, and a batch lists at most 512
+  pages. The filter holds at most two rims of rows between reads, and the input's buffer only grows
+  with what's asked of it.
 - No input can crash the parser of a page's header.
 
 ## Where the proofs stop
@@ -75,15 +80,16 @@ And of a job as a whole:
   that the parser returned. They end at `job.pass_on`, which hands bytes to the output. A write that
   went round that function wouldn't be seen.
 - On several cores, they cover one band at a time, from the file to standard output, if the file
-  doesn't change meanwhile. Bands are proved to be dealt in order and without gaps, but not to be
-  printed and counted in that order.
+  doesn't change meanwhile. Bands are proved to be dealt in order and without gaps, but not that
+  each one is then printed and counted, in that order.
 - They don't show that a good job finishes. Outside the header's parser, indexes and sums that the
   compiler can't show to be safe are checked as the program runs.
 
 ## What's only tested
-- Reading a file or a pipe in order, what a header means and how it's written, and finding where each
-  page of a batch begins.
-- That bands come out in order, and so that a shared page's line and its batch's total are complete.
+- Reading a file or a pipe in order, what a header means and how it's written, and finding where
+  each page of a batch begins.
+- That bands come out in order, that a shared page's line and its batch's total have all their
+  bands, and that one core's failure fails the batch.
 - That a job fails if its file shrinks, on one core or on several.
 - That the whole program's memory doesn't grow with the job. It's measured on a 1 GB page, and on
   jobs of over 200,000 pages from files and pipes, on one core and on four.
@@ -92,5 +98,5 @@ And of a job as a whole:
 - That a damaged header is refused, which exit code a failure gets, and that `--out` is all or
   nothing through a kill, a power loss or a failing disk.
 
-The tests also compare pages and reports with a dot-by-dot model on generated pages, and with a second
-model on full-size ones.
+The tests also compare pages and reports with a dot-by-dot model on generated pages, and with a
+second model on full-size ones.

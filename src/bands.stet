@@ -101,7 +101,7 @@ fn page_after(page: Page, file: io.File) -> Page? {
 
 // Prints the pages and their lines of the report, and returns their tally.
 pub fn Plan.print(self, file: io.File, pages: [Page]) -> Tally {
-  claim before print_band(_, _, style, _) { style == @style }
+  claim before print_band(_, _, style, buffer) { style == @style and buffer.size == @buffer_size }
 
   with Turns = Progress {} {
     cores.each(@cores, _ => {

@@ -44,6 +44,8 @@ pub fn filter_pages(
     filter_page never failed and Plan.print never failed and last read_header returned none
   }
 
+  claim if succeeds { Input.fill never failed }
+
   var totals = Totals {}
   {
     while read_header(edit input) is some(header) {
@@ -61,6 +63,8 @@ pub fn filter_pages(
 
 // Returns none if the input ends between pages.
 fn read_header(edit input: Input) -> Header? {
+  claim if succeeds { Input.fill never failed }
+
   var parser = HeaderParser()
   while input.fill(1) {
     byte = input.buffered()[0]
@@ -114,6 +118,7 @@ fn filter_page(
   edit written: ProofOnly<List<u8>>,
 ) -> Tally {
   proved require written.is_empty()
+  claim if succeeds { Input.fill never failed }
 
   // It takes exactly one page's bytes from the input. It writes the header and what that page
   // becomes, and returns their tally.

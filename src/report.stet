@@ -2,9 +2,15 @@
 
 import ./page { Tally }
 
-pub fn page_line(number: Int, tally: Tally) -> Text { "page {number}: {describe(tally)}" }
+pub fn page_line(number: Int, tally: Tally) -> Text {
+  claim result.ends_with(describe(tally))
+
+  "page {number}: {describe(tally)}"
+}
 
 pub fn total_line(pages: Int, tally: Tally) -> Text {
+  claim result.ends_with(describe(tally))
+
   "total for {pages.with_noun("page", "pages")}: {describe(tally)}"
 }
 
