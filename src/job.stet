@@ -151,7 +151,6 @@ fn filter_page(
     invariant (filter.width, filter.height, filter.style, filter.end)
       == (header.width, header.height, style, header.height)
     invariant filter.first_row == 0 and heading.is_prefix_of(written)
-    invariant (old input.received).is_prefix_of(input.received)
     invariant stream == filter.input + input.buffered()[filter.held_size()..]
     invariant if filter.is_done() {
       filter.input.size == header.height * row_size_of(header.width)
@@ -164,11 +163,9 @@ fn filter_page(
     spec above = written
     used = filter.push(edit input.buffered(), rows => pass_on(rows, write, edit written))
     proof one_more_push(was, filter, above[heading.size..], written[above.size..])
-    prove written[heading.size..] == above[heading.size..] + written[above.size..]
     input.skip(used)
   }
 
-  prove filter.has_read(Sheet { width: header.width, height: header.height, bytes: filter.input })
   filter.tally
 }
 

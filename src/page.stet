@@ -257,9 +257,7 @@ fn Filter.hollow(edit self, edit rows: [u8], top: Size) {
   (rim, size) = (@style.rim, @row_size())
   prove size == row_size_of(@width)
   proof if @finder is none {
-    prove every y in @finished..@taken { is_hollowed_row(source[y - top], @page, y, @style) } by {
-      small_page_is_kept(@page, @width, y, @style)
-    }
+    prove every y in @finished..@taken { is_hollowed_row(source[y - top], @page, y, @style) }
   }
 
   edit finder = @finder else return

@@ -119,8 +119,6 @@ inline fn combine(
 
   var changes = u8(0)
   for i in 0..row.size {
-    invariant (changes == 0) == (columns[..i] == (old columns)[..i])
-
     slot[i] = row[i]
     block_so_far[i] &= row[i]
     solid = block_so_far[i] & previous_block[i]

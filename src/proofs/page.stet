@@ -97,12 +97,6 @@ proof fn small_page_has_no_depth(page: [List<u8>], width: Int, x: Int, y: Int, r
   claim not is_deep(page, x, y, rim)
 }
 
-proof fn small_page_is_kept(page: [List<u8>], width: Int, y: Int, style: Style) {
-  require fits_width(page, width), 2 * style.rim + 1 > min(width, page.size), 0 <= y < page.size
-
-  claim is_hollowed_row(page[y], page, y, style)
-}
-
 // Only the rows within the rim distance decide whether a dot is deep.
 proof fn deep_alike(a: [List<u8>], a_y: Int, b: [List<u8>], b_y: Int, x: Int, rim: Int) {
   require every k in -rim..rim + 1 { a.get(a_y + k) == b.get(b_y + k) }
