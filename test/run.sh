@@ -38,6 +38,11 @@ expect_text out usage
 expect_exit 0 "$PROGRAM" -r 1 -p blank in --out saved
 cmp expected saved
 
+# The original survives when it comes in as standard input.
+cp in original
+expect_exit 2 "$PROGRAM" -r 1 --out in < in
+cmp original in
+
 # Output that was lost is a failure, and gets no total.
 if [ -w /dev/full ]; then
   expect_exit 2 sh -c '"$PROGRAM" in > /dev/full'
