@@ -19,6 +19,7 @@
 5. The reported saving is the exact number of dots removed.
 6. A job of any length goes through in the memory of a small window of rows, one for each core.
 7. A damaged or incomplete job is never passed off as finished.
+8. The pages are never written to the file that they're read from.
 
 ## Other rules
 - A page's sides, and the rim, are from 1 to 2,147,483,647 dots. That's Netpbm's limit for a side.

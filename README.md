@@ -24,7 +24,10 @@ It also works in a pipeline:
 |-|-|-|
 | `-r`, `--rim DOTS` | 10 | Black dots this close to white are kept. The default is 0.4 mm at 600 dots per inch, so use 5 at 300. A narrower rim saves more, and hollows smaller type. |
 | `-p`, `--pattern NAME` | `quarter` | How much ink stays inside: `half`, `quarter`, `eighth` or `blank`. |
-| `-o`, `--out FILE` | standard output | The file is replaced only if the whole job succeeds. It can't be the file that's named as the input. |
+| `-o`, `--out FILE` | standard output | The file is replaced only if the whole job succeeds. |
+
+Removed dots can't be put back, so it refuses to write to the file that it's reading, whether either
+is named or redirected. It can't see through a pipe, so `cat FILE | hollow --out FILE` replaces FILE.
 
 It exits with 0 when the job is done, 1 if the input is damaged, and 2 for a wrong option or a file
 that can't be read or written.
@@ -93,6 +96,7 @@ And of a job as a whole:
 - That a job fails if its file shrinks, on one core or on several.
 - That the whole program's memory doesn't grow with the job. It's measured on a 1 GB page, and on
   jobs of over 200,000 pages from files and pipes, on one core and on four.
+- That the input file is never written to.
 - That rows come out as they go in.
 - The report's percentages, its count of pages and the rest of its wording.
 - That a damaged header is refused, which exit code a failure gets, and that `--out` is all or

@@ -7,7 +7,7 @@
 import cores
 import io
 import tasks
-import ./input { piece_size }
+import ./input { piece_size, stat_stream }
 import ./packing
 import ./page { Filter, Style, Tally }
 import ./pbm { Header, HeaderParser }
@@ -53,7 +53,7 @@ pub fn plan(style: Style, file_size: Size) -> Plan? {
 
   // A pipe takes far longer than the filter does, and longer still if cores take turns to fill it.
   // An output that can't be looked at may be one too.
-  output = try (io.stat("/dev/stdout") catch _ { none })
+  output = try stat_stream("/dev/stdout")
   if output.kind is :pipe | :socket or cores.count() == 1 { return none }
   Plan { style, cores: min(cores.count(), max_cores), buffer_size: piece_size }
 }

@@ -14,6 +14,9 @@ const stdin_name = "standard input"
 pub type Input {
   pub readonly file: io.File?,  // This is none for a standard input that has to be read in order.
 
+  // The input as it was at first. This is none for a standard input that can't be looked at.
+  pub readonly original: io.Stat?,
+
   // A regular file is read up to the size that it had at first, so a job that grows still ends.
   pub readonly file_size: Size?,
   bytes_read: Size = 0,
@@ -32,13 +35,18 @@ pub fn Input.open(path: Path?, buffer_size: Size = piece_size) -> Input {
   require buffer_size > 0
 
   file = if path is some(named) { some(io.open(named)) } else { io.open_stdin() }
-  file_size = if file is some(opened) { known_size(opened) } else { none }
-  Input { file, file_size, buffer_size, buffer: [] }
+  original = if file is some(opened) { some(opened.stat()) } else { stat_stream("/dev/stdin") }
+  file_size = if file is not none and original is some(stat) { known_size(stat) } else { none }
+  Input { file, original, file_size, buffer_size, buffer: [] }
+}
+
+// Not every system lets a standard stream be looked at by its name.
+pub fn stat_stream(name: Path) -> io.Stat? {
+  io.stat(name) catch _ { none }
 }
 
 // The files in /proc give 0 as their size, whatever they hold.
-fn known_size(file: io.File) -> Size? {
-  stat = file.stat()
+fn known_size(stat: io.Stat) -> Size? {
   if stat.kind is :file and stat.size > 0 { Size(stat.size) } else { none }
 }
 

@@ -6,7 +6,7 @@
 import cli
 import io
 import ./bands
-import ./input { Input }
+import ./input { Input, stat_stream }
 import ./job { BadPage, Totals }
 import ./page { Style }
 import ./pattern { Pattern }
@@ -42,12 +42,12 @@ fn run(options: Options) {
   claim if succeeds { report.total_line called }
 
   // The removed dots can't be put back, so the original has to survive.
-  if options.file?.path() is some(source) and options.out?.path() is some(target) {
-    if io.is_same_file(source, target) { fail cli.invalid("hollow", "--out is the input file") }
+  var input = Input.open(options.file?.path())
+  if would_overwrite(input, options.out?.path()) {
+    fail cli.invalid("hollow", "the output is the input file")
   }
 
   style = Style { rim: options.rim, pattern: options.pattern }
-  var input = Input.open(options.file?.path())
   sharing = if options.out?.path() is none and input.file_size is some(size) {
     bands.plan(style, size)
   } else {
@@ -61,6 +61,17 @@ fn run(options: Options) {
 
   // The total comes only once all the output has been written, so it marks a finished job.
   io.print_error(report.total_line(totals.pages, totals.tally))
+}
+
+// Whether writing to `out`, or to standard output if it's none, would change what's being read.
+fn would_overwrite(input: Input, out: Path?) -> Bool {
+  source = input.original else return false
+  output = if out is some(path) { io.stat(path) } else { stat_stream("/dev/stdout") }
+
+  // A terminal or a socket keeps what's written apart from what's read.
+  output is some(target)
+    and target.is_same_file(source)
+    and target.kind is not :char_device | :socket
 }
 
 fn main() -> u8 {

@@ -148,7 +148,7 @@ test "--out gets the pages, and the input is never overwritten" with scenarios {
     expect hollow("in.pbm -o -") == expected
 
     expect hollow("in.pbm --out ./in.pbm")
-      == Outcome { exit_code: 2, stderr: "hollow: --out is the input file (see --help)\n" }
+      == Outcome { exit_code: 2, stderr: "hollow: the output is the input file (see --help)\n" }
     expect read_file_bytes("in.pbm") == page.pbm()
   })
 }
