@@ -67,6 +67,28 @@ def check_shrinking_file():
         assert len(pages) == len(printed) // PAGE_SIZE, pages
 
 
+def check_rewritten_file(command):
+    """The job waits at its first line of the report, and meanwhile another is saved in its file."""
+    write_job("job.pbm", 8)
+    os.utime("job.pbm", (0, 0))  # So the change shows, however coarse the disk's clock is.
+    whole = subprocess.run([PROGRAM, "job.pbm"], capture_output=True, check=True).stdout
+    out = pathlib.Path("out.pbm")
+    report, stderr = full_pipe()
+    with out.open("wb") as stdout:
+        shell = ["sh", "-c", command]
+        process = subprocess.Popen(shell, stdout=stdout, stderr=stderr, env=FOUR_CORES)
+    os.close(stderr)
+
+    wait_until(lambda: out.stat().st_size > 0, "nothing was printed")
+    with open("job.pbm", "r+b") as job:
+        job.write((HEADER + b"\x0f" * 620 * 7016) * 8)
+
+    last = report.read().splitlines()[-1]
+    assert process.wait() == 2, f"{command} mixed two jobs, and ended with: {last}"
+    assert last.endswith("it has changed since it was read"), last
+    assert whole.startswith(out.read_bytes()), f"{command} printed rows of the other job"
+
+
 def status(process, name):
     with open(f"/proc/{process.pid}/status") as lines:
         return next(int(line.split()[1]) for line in lines if line.startswith(f"{name}:"))
@@ -105,6 +127,9 @@ def check_memory(command, large_pages, is_shared=False):
 
 
 check_shrinking_file()
+check_rewritten_file('"$PROGRAM" job.pbm')
+check_rewritten_file('STET_CORES=1 "$PROGRAM" < job.pbm')
+check_rewritten_file('"$PROGRAM" <> job.pbm')  # This one has to be read in order.
 if os.path.exists("/proc/self/status"):
     check_memory('"$PROGRAM" job.pbm > /dev/null', 600, is_shared=True)  # That's two batches.
     check_memory('"$PROGRAM" job.pbm > >(cat > /dev/null)', 200)
