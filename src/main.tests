@@ -1,7 +1,7 @@
 // These tests run the real main on a simulated machine.
 import server/scenarios {
   CommandResult, becomes_true, check_all_or_nothing, main_host, read_file_bytes, run_command,
-  start_command, write_file,
+  start_command, wait, write_file,
 }
 import sim
 import ./bands { Plan }
@@ -235,19 +235,20 @@ test "damage after pages that were shared is reported for its own page" with sce
   })
 }
 
-// Runs the job, and cuts its file to `size` just before the given file operation. Returns none if
-// the job ends before that operation.
-fn outcome_if_cut(size: Int, operation: Int) -> Outcome? {
-  (outcome, cut) = sim.pause_at_file_operation(
+// Runs the job, and saves `contents` in its file just before the given file operation. Returns none
+// if the job ends before that operation.
+fn outcome_if_changed(contents: [u8], operation: Int) -> Outcome? {
+  wait(1s)  // The disk's clock moves on from when the file was written.
+  (outcome, change) = sim.pause_at_file_operation(
     operation,
     1m,
     () => hollow(""),
     _ => {
-      main_host().edit_disk(disk => disk.files["in.pbm"].truncate(size))
+      main_host().edit_disk(disk => disk.write_file("in.pbm", contents))
     },
   )
 
-  if cut is none { none } else { outcome }
+  if change is none { none } else { outcome }
 }
 
 test "a file that shrinks while it's shared fails, and prints no stale row" with scenarios {
@@ -260,7 +261,7 @@ test "a file that shrinks while it's shared fails, and prints no stale row" with
   size = each(0, 300, pages[0].pbm().size, input.size - 1)
   with_cores(input, () => {
     var operation = 3  // The first two open the file, and take its size.
-    while outcome_if_cut(size, operation) is some(outcome) {
+    while outcome_if_changed(input[..size], operation) is some(outcome) {
       expect outcome.exit_code == 2 and expected.stdout.starts_with(outcome.stdout)
 
       // Only a page that came out whole is reported, and there's no total.
@@ -274,4 +275,44 @@ test "a file that shrinks while it's shared fails, and prints no stale row" with
 
     expect operation > 48  // It was cut before the read of each of its 48 bands.
   })
+}
+
+test "a file that changes in any way, at any time, fails, and no new row is printed"
+    with scenarios {
+  // The tall page is shared among the cores, and the others are read in order.
+  pages = [solid(70, 5), tall_page(430), solid(7, 7), solid(70, 9)]
+  input = pages.flat_map(page => page.pbm())
+  expected = model_outcome(pages, 2, :quarter)
+  stripes = pages.flat_map(page => grid_of(page.width, page.height, (x, _) => x % 2 == 0).pbm())
+
+  // It gets other dots, more pages, both, or bytes that aren't pages at all.
+  contents = each(stripes, input + input, stripes + input, input.map(_ => u8('x')))
+  with_cores(input, () => {
+    var operation = 3  // The first two open the file, and take its size.
+    while outcome_if_changed(contents, operation) is some(outcome) {
+      expect outcome.exit_code == 2 and expected.stdout.starts_with(outcome.stdout)
+
+      // Only the pages that came out whole are reported, and there's no total.
+      whole = pages_within(outcome.stdout.size, pages)
+      expect outcome.stderr.lines()
+        == expected.stderr.lines()[..whole]
+          + ["hollow: \"in.pbm\": it has changed since it was read"]
+
+      write_file("in.pbm", input)
+      operation += 1
+    }
+
+    expect operation > 48  // It was changed before the read of each of its 48 bands.
+  })
+}
+
+// How many of the pages fit wholly in the first `size` bytes of their job.
+fn pages_within(size: Int, pages: [Grid]) -> Int {
+  var end = 0
+  for index, page in pages {
+    end += page.pbm().size
+    if end > size { return index }
+  }
+
+  pages.size
 }
