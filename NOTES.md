@@ -10,6 +10,8 @@
 - **What is "too thin to hollow"?** Any stroke up to two rims thick, so the rim is also what protects
   small print. Where thin strokes merge into a thicker spot, as at the point of a bold W, that spot
   can lose a few dots. A separate threshold for thickness was tried, and left headings blotchy.
+- **Should a file that grows during a job fail it?** It does. Its size and time can't tell added pages
+  from a longer job that was saved over it. To filter pages as they're made, use a pipe.
 
 ## Rules that must always hold
 1. A white dot never turns black.
@@ -31,7 +33,8 @@
 - Pages don't affect each other, and the pattern starts again at each one's top left corner.
 - A page's line in the report comes as that page ends. The total comes only after all the output has
   been written, so a job that fails has none. Rows that have gone to standard output stay there.
-- A file is read up to the size that it had at the start. If a read finds that it ends sooner, the
-  job fails with 2, even if the file then grows again. Bytes that are overwritten aren't noticed.
+- If a file's size or time changes while it's being read, or a read finds that it ends early, the job
+  fails with 2, and nothing more is printed from it. A change that keeps both the size and the time
+  isn't noticed. If the file is renamed, removed or replaced by a rename, the job goes on with it.
 - A percentage is rounded down, and is left out if there were no black dots.
 - If the output's reader goes away, the program ends quietly with 141.

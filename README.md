@@ -30,7 +30,7 @@ Removed dots can't be put back, so it refuses to write to the file that it's rea
 is named or redirected. It can't see through a pipe, so `cat FILE | hollow --out FILE` replaces FILE.
 
 It exits with 0 when the job is done, 1 if the input is damaged, and 2 for a wrong option or a file
-that can't be read or written.
+that can't be read or written, or that changes while it's being read.
 
 ## Speed
 It works on up to 512 dots at a time, in a buffer of 256 KB, and skips the search in rows that can't
@@ -71,6 +71,7 @@ distance takes the pattern, and every other dot stays as it is. For every page, 
 And of a job as a whole:
 - On one core, a page with bytes missing never succeeds. On several, a band that was only partly
   read is never printed.
+- What's read from a file is only used if the file still has its first size and time after that read.
 - If a page or a batch fails, or reading the input or saving the output reports a failure, the job
   gets no total, and doesn't exit with 0.
 - The plan for sharing a file gives the cores at most 1 MB of buffers, and a batch lists at most 512
@@ -93,7 +94,7 @@ And of a job as a whole:
   each page of a batch begins.
 - That bands come out in order, that a shared page's line and its batch's total have all their
   bands, and that one core's failure fails the batch.
-- That a job fails if its file shrinks, on one core or on several.
+- That a change to the file shows in its size or time, and that those are noted when it's opened.
 - That the whole program's memory doesn't grow with the job. It's measured on a 1 GB page, and on
   jobs of over 200,000 pages from files and pipes, on one core and on four.
 - That the input file is never written to.

@@ -7,7 +7,7 @@
 import cores
 import io
 import tasks
-import ./input { piece_size, stat_stream }
+import ./input { has_changed, piece_size, stat_stream }
 import ./packing
 import ./page { Filter, Style, Tally }
 import ./pbm { Header, HeaderParser }
@@ -99,15 +99,18 @@ fn page_after(page: Page, file: io.File) -> Page? {
   none
 }
 
-// Prints the pages and their lines of the report, and returns their tally.
-pub fn Plan.print(self, file: io.File, pages: [Page]) -> Tally {
-  claim before print_band(_, _, style, buffer) { style == @style and buffer.size == @buffer_size }
+// Prints the pages and their lines of the report, and returns their tally. `original` is the file
+// as it was when the job began.
+pub fn Plan.print(self, file: io.File, original: io.Stat, pages: [Page]) -> Tally {
+  claim before print_band(_, was, _, style, buffer) {
+    was == original and style == @style and buffer.size == @buffer_size
+  }
 
   with Turns = Progress {} {
     cores.each(@cores, _ => {
       var buffer = List.filled(@buffer_size, u8(0))
       while Turns.next_band(self, pages) is some(band) {
-        print_band(file, band, @style, edit buffer)
+        print_band(file, original, band, @style, edit buffer)
       }
     })
 
@@ -115,13 +118,21 @@ pub fn Plan.print(self, file: io.File, pages: [Page]) -> Tally {
   }
 }
 
-fn print_band(file: io.File, band: Band, style: Style, edit buffer: [u8]) {
+fn print_band(file: io.File, original: io.Stat, band: Band, style: Style, edit buffer: [u8]) {
   // Nothing is printed unless the read filled its part of the buffer, so no stale row goes out.
   claim before Stdout.write(_) {
     any io.File.read_at(_, _, into) returned count { count == into.size }
   }
 
   claim io.File.read_at.calls.size <= 1
+
+  // Nor is anything printed unless the file still had its first size and time after that read.
+  claim before io.File.stat(_) { io.File.read_at returned _ }
+  claim before Stdout.write(_) {
+    last io.File.stat returned now
+      and now.size == original.size
+      and now.modified == original.modified
+  }
 
   // It prints what the band's rows in the file become, after any header, and counts their tally.
   claim never uses files except [files.read]
@@ -157,7 +168,7 @@ fn print_band(file: io.File, band: Band, style: Style, edit buffer: [u8]) {
   var filter = Filter.for_band(header.width, header.height, style, band.top, band.bottom)
   edit bytes = buffer[..(filter.input_end() - filter.first_held()) * page.row_size()]
   count = file.read_at(page.start + filter.first_held() * page.row_size(), edit bytes)
-  if count < bytes.size { fail file.error(:busy) }  // The file has shrunk.
+  if count < bytes.size or has_changed(original, file.stat()) { fail file.error(:changed) }
 
   // The filter has all that it needs, so the band comes out in one piece.
   _ = filter.push(edit bytes, rows => {

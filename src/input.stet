@@ -17,7 +17,7 @@ pub type Input {
   // The input as it was at first. This is none for a standard input that can't be looked at.
   pub readonly original: io.Stat?,
 
-  // A regular file is read up to the size that it had at first, so a job that grows still ends.
+  // A regular file is read up to the size that it had at first.
   pub readonly file_size: Size?,
   bytes_read: Size = 0,
 
@@ -35,9 +35,13 @@ pub fn Input.open(path: Path?, buffer_size: Size = piece_size) -> Input {
   require buffer_size > 0
 
   file = if path is some(named) { some(io.open(named)) } else { io.open_stdin() }
-  original = if file is some(opened) { some(opened.stat()) } else { stat_stream("/dev/stdin") }
+  original = stat_input(file)
   file_size = if file is not none and original is some(stat) { known_size(stat) } else { none }
   Input { file, original, file_size, buffer_size, buffer: [] }
+}
+
+fn stat_input(file: io.File?) -> io.Stat? {
+  if file is some(opened) { opened.stat() } else { stat_stream("/dev/stdin") }
 }
 
 // Not every system lets a standard stream be looked at by its name.
@@ -90,12 +94,17 @@ pub fn Input.fill(edit self, count: Size) -> Bool {
   // The buffer's size depends on what's asked for, and not on how much has been read.
   claim @buffer.size <= max(old @buffer.size, max(@buffer_size, count + count / 4))
 
+  // It only succeeds if the file was looked at after each read, and hadn't changed.
+  claim after Input.read_piece returned _ { Input.fail_if_changed called }
+  claim if succeeds { Input.fail_if_changed never failed }
+
   while @end - @start < count {
     invariant (old @received).is_prefix_of(@received)
     invariant @buffered() == (old self).buffered() + @received[old @received.size..]
 
     @make_room(count)
     arrived = @read_piece()
+    @fail_if_changed()
     if arrived == 0 { return false }
     @received = proof_only(@received + @buffer[@end..@end + arrived])
     @end += arrived
@@ -103,6 +112,23 @@ pub fn Input.fill(edit self, count: Size) -> Bool {
   }
 
   true
+}
+
+// A pipe's or a device's time moves on as it's used, so only a regular file is compared.
+fn Input.fail_if_changed(self) {
+  claim if succeeds and @original is some(was) and was.kind is :file {
+    last stat_input returned seen
+      and if seen is some(now) { now.size == was.size and now.modified == was.modified }
+  }
+
+  was = @original else return
+  if was.kind is :file and stat_input(@file) is some(now) and has_changed(was, now) {
+    fail io.Error { path: @file?.name else stdin_name, reason: :changed }
+  }
+}
+
+pub fn has_changed(was: io.Stat, now: io.Stat) -> Bool {
+  now.size != was.size or now.modified != was.modified
 }
 
 fn Input.make_room(edit self, wanted: Size) {
@@ -133,7 +159,7 @@ fn Input.read_piece(edit self) -> Size {
   if @bytes_read == size { return 0 }
 
   count = file.read_at(@bytes_read, edit room[..min(room.size, size - @bytes_read)])
-  if count == 0 { fail file.error(:busy) }  // The file has shrunk, even if it has since grown.
+  if count == 0 { fail file.error(:changed) }  // The file has shrunk, even if it has since grown.
   count
 }
 

@@ -38,18 +38,18 @@ test "asking for far more than there is takes little memory" {
   expect input.buffer.size <= 14
 }
 
-test "a file that grows is read to its first size" {
+test "a file that grows is a failure, and not a job without its last pages" {
   Fs.files["job"] = [1, 2]
   var input = Input.open("job")
   io.open_to_write("job").write_at(2, [3])
-  expect input.fill(2) and not input.fill(3)
+  expect input.fill(2) fails io.Error { reason: :changed, .. }
 }
 
 test "a file that shrinks is a failure, and not a shorter job" {
   Fs.files["job"] = [1, 2]
   var input = Input.open("job")
   io.open_to_write("job").resize(1)
-  expect input.fill(2) fails io.Error { reason: :busy, .. }
+  expect input.fill(2) fails io.Error { reason: :changed, .. }
 }
 
 test "a file that's emptied and at once filled again is a failure too" {
@@ -58,5 +58,5 @@ test "a file that's emptied and at once filled again is a failure too" {
 
   // The read finds nothing, though the file has its old size by the time of any second look.
   Disk.read_at_yielding.answer_next(:ok(0))
-  expect input.fill(2) fails io.Error { reason: :busy, .. }
+  expect input.fill(2) fails io.Error { reason: :changed, .. }
 }

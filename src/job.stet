@@ -81,11 +81,12 @@ fn read_header(edit input: Input) -> Header? {
 fn print_batch(edit input: Input, header: Header, plan: Plan, edit totals: Totals) -> Bool {
   file = input.file else return false
   file_size = input.file_size else return false
+  original = input.original else panic("an open file can always be looked at")
   first = Page { number: totals.pages + 1, header, start: input.position() }
   pages = plan.batch(file, file_size, first)
   last = pages.last() else return false
 
-  totals.tally.add(plan.print(file, pages))
+  totals.tally.add(plan.print(file, original, pages))
   totals.pages = last.number
   input.seek(last.end())
   true

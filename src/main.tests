@@ -255,7 +255,7 @@ test "a file that shrinks while it's shared fails, and prints no stale row" with
   pages = [tall_page(230), tall_page(201)]
   input = pages.flat_map(page => page.pbm())
   expected = model_outcome(pages, 2, :quarter)
-  failure = "hollow: \"in.pbm\": it's busy"
+  failure = "hollow: \"in.pbm\": it has changed since it was read"
 
   // It loses everything, most of the first page, exactly the second page, or only its last byte.
   size = each(0, 300, pages[0].pbm().size, input.size - 1)
@@ -265,9 +265,8 @@ test "a file that shrinks while it's shared fails, and prints no stale row" with
       expect outcome.exit_code == 2 and expected.stdout.starts_with(outcome.stdout)
 
       // Only a page that came out whole is reported, and there's no total.
-      is_first_whole = outcome.stdout.size >= pages[0].pbm().size
-      expect outcome.stderr.lines()
-        == if is_first_whole { [expected.stderr.lines()[0], failure] } else { [failure] }
+      whole = pages_within(outcome.stdout.size, pages)
+      expect outcome.stderr.lines() == expected.stderr.lines()[..whole] + [failure]
 
       write_file("in.pbm", input)
       operation += 1

@@ -60,7 +60,7 @@ def check_shrinking_file():
 
         *pages, last = report.read().strip().splitlines()
         assert process.wait() == 2, f"a job that was cut to {size} bytes ended with: {last}"
-        assert last == 'hollow: "job.pbm": it\'s busy', last
+        assert last == 'hollow: "job.pbm": it has changed since it was read', last
 
         printed = out.read_bytes()
         assert len(printed) <= size and whole.startswith(printed), "stale rows were printed"
