@@ -94,6 +94,9 @@ pub fn Input.fill(edit self, count: Size) -> Bool {
   // The buffer's size depends on what's asked for, and not on how much has been read.
   claim @buffer.size <= max(old @buffer.size, max(@buffer_size, count + count / 4))
 
+  // A read that fails is never taken for the end of the input.
+  claim if succeeds { Input.read_piece never failed }
+
   // It only succeeds if the file was looked at after each read, and hadn't changed.
   claim after Input.read_piece returned _ { Input.fail_if_changed called }
   claim if succeeds { Input.fail_if_changed never failed }
@@ -152,6 +155,9 @@ fn Input.make_room(edit self, wanted: Size) {
 fn Input.read_piece(edit self) -> Size {
   claim @buffer.size == old @buffer.size and @buffered() == (old self).buffered()
   claim if succeeds { @end + result <= @buffer.size }
+  claim if succeeds {
+    read_stdin never failed and read_stream never failed and io.File.read_at never failed
+  }
 
   edit room = @buffer[@end..]
   file = @file else return read_stdin(edit room)
@@ -165,6 +171,8 @@ fn Input.read_piece(edit self) -> Size {
 
 // File.read_at would wait for a named pipe to fill all of `into`.
 fn read_stream(file: io.File, at: Size, edit into: [u8]) -> Size {
+  claim if succeeds { Disk.read_at_yielding returned :ok(result) }
+
   match Disk.read_at_yielding(file.handle, at, edit into) {
     :ok(count) => count
     :failed(reason) => fail file.error(reason)
@@ -173,6 +181,14 @@ fn read_stream(file: io.File, at: Size, edit into: [u8]) -> Size {
 }
 
 fn read_stdin(edit into: [u8]) -> Size {
+  claim if succeeds {
+    if result == 0 {
+      Stdin.read_into returned :closed
+    } else {
+      Stdin.read_into returned :ok(result)
+    }
+  }
+
   match Stdin.read_into(edit into) {
     :ok(count) => count
     :closed => 0

@@ -60,3 +60,17 @@ test "a file that's emptied and at once filled again is a failure too" {
   Disk.read_at_yielding.answer_next(:ok(0))
   expect input.fill(2) fails io.Error { reason: :changed, .. }
 }
+
+test "a read that fails isn't the end of standard input" {
+  var input = Input.open(none)
+  Stdin.read_into.answer_next(:failed(:other))
+  expect input.fill(1) fails io.Error { reason: :other, .. }
+}
+
+test "a read that fails isn't the end of a file or a device" {
+  name = each("job", "/dev/scanner")
+  Fs.files[name] = [1, 2]
+  var input = Input.open(system.any_path(name))
+  Disk.read_at_yielding.answer_next(:failed(:other))
+  expect input.fill(1) fails io.Error { reason: :other, .. }
+}
