@@ -12,6 +12,11 @@
   can lose a few dots. A separate threshold for thickness was tried, and left headings blotchy.
 - **Should a file that grows during a job fail it?** It does. Its size and time can't tell added pages
   from a longer job that was saved over it. To filter pages as they're made, use a pipe.
+- **Should a report that can't be written fail the job?** It doesn't. If standard error is full or
+  closed, the pages are still written, and it exits with 0.
+- **Should a header that ends with CR LF be refused?** PBM takes that LF as the first eight dots, and
+  so does this, which shifts the page. The byte that's left over fails the job, unless it happens to
+  be white space. Refusing it would also refuse a valid page that starts with those dots.
 
 ## Rules that must always hold
 1. A white dot never turns black.

@@ -35,6 +35,7 @@ that can't be read or written, or that changes while it's being read.
 ## Speed
 It works on up to 512 dots at a time, in a buffer of 256 KB, and skips the search in rows that can't
 be part of a heavy area. A very wide rim or page needs more memory, about five rims' worth of rows.
+If there isn't that much, it exits with 102.
 
 These are for an office's print run of 2,000 A4 pages at 600 dots per inch (8.7 GB), on four cores
 with AVX-512. The file was already in memory, and the output was thrown away.
@@ -71,12 +72,12 @@ distance takes the pattern, and every other dot stays as it is. For every page, 
 And of a job as a whole:
 - On one core, a page with bytes missing never succeeds. On several, a band that was only partly
   read is never printed.
-- What's read from a file is only used if the file still has its first size and time after that read.
+- Rows that are read from a file are only used if its size and time are unchanged after that read.
 - If a page or a batch fails, or reading the input or saving the output reports a failure, the job
   gets no total, and doesn't exit with 0.
 - The plan for sharing a file gives the cores at most 1 MB of buffers, and a batch lists at most 512
-  pages. The filter holds at most two rims of rows between reads, and the input's buffer only grows
-  with what's asked of it.
+  pages. At most two rims of rows stay in the input's buffer for the filter to finish, and that
+  buffer only grows with what's asked of it. The filter's own working rows aren't counted here.
 - No input can crash the parser of a page's header.
 
 ## Where the proofs stop
@@ -94,10 +95,11 @@ And of a job as a whole:
   each page of a batch begins.
 - That bands come out in order, that a shared page's line and its batch's total have all their
   bands, and that one core's failure fails the batch.
-- That a change to the file shows in its size or time, and that those are noted when it's opened.
+- That a change to the file shows in its size or time, and that they're compared with those that it
+  had when it was opened.
 - That the whole program's memory doesn't grow with the job. It's measured on a 1 GB page, and on
   jobs of over 200,000 pages from files and pipes, on one core and on four.
-- That the input file is never written to.
+- That the pages are never written to the input file.
 - That rows come out as they go in.
 - The report's percentages, its count of pages and the rest of its wording.
 - That a damaged header is refused, which exit code a failure gets, and that `--out` is all or
