@@ -6,25 +6,31 @@ import ./dots {
   black_dots, black_in_rows, has_center, has_dot, is_black, page_of, row_size_of, rows_of,
 }
 import ./interior { Finder, square_side }
+import ./mask { Area, Mask }
 import ./packing
-import ./pattern { Pattern, count_black, lighten }
+import ./pattern { Pattern, count_black, lighten, lighten_unmarked }
 import ./rules { Sheet, is_deep, is_hollowed, is_hollowed_row, is_in_pattern }
 import ./units { Dots }
 
-pub data Style { rim: Dots, pattern: Pattern }
+// What to do to one page. The dots in `areas` are marked, and stay as they are.
+pub data Style { rim: Dots, pattern: Pattern, areas: List<Area> = [] }
 
-// How many black dots came in, and how many of those were removed.
-pub data Tally { black: Int = 0, removed: Int = 0 }
+// How many black dots came in, how many of those were removed, and how many more would have been if
+// they weren't marked.
+pub data Tally { black: Int = 0, removed: Int = 0, spared: Int = 0 }
 
 pub fn Tally.add(edit self, other: Tally) {
   claim @is_sum_of(old self, other)
 
   @black += other.black
   @removed += other.removed
+  @spared += other.spared
 }
 
 pub spec fn Tally.is_sum_of(self, a: Tally, b: Tally) -> Bool {
-  @black == a.black + b.black and @removed == a.removed + b.removed
+  @black == a.black + b.black
+    and @removed == a.removed + b.removed
+    and @spared == a.spared + b.spared
 }
 
 pub type Filter {
@@ -32,6 +38,7 @@ pub type Filter {
   pub readonly height: Dots,
   pub readonly style: Style,
   finder: Finder?,  // This is none if the page is too small to have a heavy area.
+  mask: Mask,
 
   // These count rows from the top of the page.
   pub readonly end: Size,       // Where this filter's part of the page ends.
@@ -96,6 +103,7 @@ pub fn Filter.for_band(width: Dots, height: Dots, style: Style, top: Size, botto
     height,
     style,
     finder,
+    mask: Mask(style.areas, packing.byte_count(width)),
     end: bottom,
     taken,
     finished: top,
@@ -330,7 +338,8 @@ fn Filter.hollow(edit self, edit rows: [u8], top: Size) {
 
     if has_interior {
       kept = @style.pattern.kept_in_row(y)
-      @tally.removed += lighten(edit rows.chunk(at, size), finder.interior(), kept)
+      @mask.move_to(y)
+      @tally.add(hollow_row(edit rows.chunk(at, size), finder.interior(), @mask.row, kept))
       proof dots.one_row_edited(earlier, rows, size, at)
       proof lightened_is_hollowed(
         rows[at * size..(at + 1) * size],
@@ -350,4 +359,12 @@ fn Filter.hollow(edit self, edit rows: [u8], top: Size) {
   } by {
     bottom_is_kept(@page, y, @style)
   }
+}
+
+// `marked` is empty if no area crosses the row, and then marks cost nothing.
+fn hollow_row(edit row: [u8], interior: [u8], marked: [u8], kept: u8) -> Tally {
+  if marked.is_empty() { return Tally { removed: lighten(edit row, interior, kept) } }
+
+  (removed, spared) = lighten_unmarked(edit row, interior, marked, kept)
+  Tally { removed, spared }
 }

@@ -1,8 +1,14 @@
-import ./plain { Grid, Sketch, SmallRim, grid_of, picture }
+import ./plain { Grid, Patches, Sketch, SmallRim, grid_of, picture }
 
 // The page's bytes arrive `piece_size` at a time.
-fn filtered(page: Grid, rim: Dots, pattern: Pattern, piece_size: Size = 1) -> (Grid, Tally) {
-  var filter = Filter(page.width, page.height, Style { rim, pattern })
+fn filtered(
+  page: Grid,
+  rim: Dots,
+  pattern: Pattern,
+  piece_size: Size = 1,
+  areas: [Area] = [],
+) -> (Grid, Tally) {
+  var filter = Filter(page.width, page.height, Style { rim, pattern, areas })
   var buffer = List<u8>(), bytes = List<u8>()
   input = List.filled_by(page.height, y => page.packed_row(y)).flatten()
   for piece in input.chunks(piece_size) {
@@ -58,6 +64,54 @@ test "a page and its saving are the model's" (
   black = page.black_count()
   expect filtered(page, rim, pattern, piece_size)
     == (expected, Tally { black, removed: black - expected.black_count() })
+}
+
+test "a mark gets no rim of its own, and the pattern doesn't shift" {
+  areas = [
+    Area { left: 3, top: 2, right: 9, bottom: 4 },
+    Area { left: 7, top: 3, right: 99, bottom: 5 },
+  ]
+  (output, tally) = filtered(grid_of(16, 7, (x, y) => (x, y) != (12, 4)), 1, :quarter, areas: areas)
+  expect output == picture("""
+    ################
+    #.#...#...#...##
+    #..######...#..#
+    #.##############
+    #...#..#####.###
+    #.#...#...######
+    ################
+    """)
+  expect tally == Tally { black: 111, removed: 30, spared: 14 }
+}
+
+// Most of these begin on the page, and many run off it.
+fn areas_on(page: Grid, patches: Patches) -> List<Area> {
+  patches.map(patch => {
+    (left, top) = (Int(patch.left) % (page.width + 9), Int(patch.top) % (page.height + 2))
+    Area { left, top, right: left + 1 + Int(patch.width), bottom: top + 1 + Int(patch.height) % 16 }
+  })
+}
+
+fn model_result(page: Grid, rim: Dots, pattern: Pattern, areas: [Area]) -> (Grid, Tally) {
+  output = page.hollowed_around(rim, pattern, (x, y) => {
+    areas.any(area => area.left <= x < area.right and area.top <= y < area.bottom)
+  })
+
+  (black, left) = (page.black_count(), output.black_count())
+  spared = left - page.hollowed(rim, pattern).black_count()
+  (output, Tally { black, removed: black - left, spared })
+}
+
+test "a marked page and its counts are the model's" (
+  sketch: Sketch,
+  rim: SmallRim,
+  pattern: Pattern,
+  piece_size: PieceSize,
+  patches: Patches,
+) {
+  page = sketch.draw()
+  areas = areas_on(page, patches)
+  expect filtered(page, rim, pattern, piece_size, areas) == model_result(page, rim, pattern, areas)
 }
 
 // Rows are skipped in stretches, so these meet the stretches' ends in every way.
@@ -132,12 +186,14 @@ test "bands that are filtered apart make up the model's page" (
   rim: SmallRim,
   pattern: Pattern,
   band_height: BandHeight,
+  patches: Patches,
 ) {
   page = sketch.draw()
+  style = Style { rim, pattern, areas: areas_on(page, patches) }
   var output = copy "P4\n{page.width} {page.height}\n".bytes, tally = Tally {}, top = 0
   while top < page.height {
     bottom = min(top + band_height, page.height)
-    var filter = Filter.for_band(page.width, page.height, Style { rim, pattern }, top, bottom)
+    var filter = Filter.for_band(page.width, page.height, style, top, bottom)
     var bytes = List<u8>()
     for y in filter.first_held()..filter.input_end() { bytes.append(page.packed_row(y)) }
 
@@ -146,8 +202,7 @@ test "bands that are filtered apart make up the model's page" (
     top = bottom
   }
 
-  expected = page.hollowed(rim, pattern)
-  black = page.black_count()
+  (expected, expected_tally) = model_result(page, rim, pattern, style.areas)
   expect output == expected.pbm()
-  expect tally == Tally { black, removed: black - expected.black_count() }
+  expect tally == expected_tally
 }

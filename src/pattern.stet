@@ -1,4 +1,4 @@
-// The light patterns that replace an interior, and the one place where dots are removed.
+// The light patterns that replace an interior, and the only code that removes dots.
 
 import cpu/simd512
 import ./dots { black_dots, byte_has_dot }
@@ -43,6 +43,24 @@ pub simd fn lighten(edit row: [u8], interior: [u8], kept: u8) -> Int {
   }
 
   removed
+}
+
+// Like `lighten`, but leaves alone the dots that are in `marked`. Returns how many it removed, and
+// how many more it would have.
+pub simd fn lighten_unmarked(edit row: [u8], interior: [u8], marked: [u8], kept: u8) -> (Int, Int) {
+  require interior.size == row.size, marked.size == row.size
+
+  simd512.enable()
+  var removed = 0, spared = 0
+  for i in 0..row.size {
+    unwanted = row[i] & interior[i] & ~kept
+    dropped = unwanted & ~marked[i]
+    row[i] ^= dropped
+    removed += dropped.count_ones()
+    spared += (unwanted & marked[i]).count_ones()
+  }
+
+  (removed, spared)
 }
 
 pub simd fn count_black(row: [u8]) -> Int {

@@ -42,6 +42,19 @@ pub fn Grid.hollowed(self, rim: Int, pattern: Pattern) -> Grid {
   })
 }
 
+// A marked dot comes out as it went in, and any other as it would with no marks.
+pub fn Grid.hollowed_around(
+  self,
+  rim: Int,
+  pattern: Pattern,
+  is_marked: fn(Int, Int) -> Bool,
+) -> Grid {
+  unmarked = @hollowed(rim, pattern)
+  grid_of(@width, @height, (x, y) => {
+    if is_marked(x, y) { @is_black(x, y) } else { unmarked.is_black(x, y) }
+  })
+}
+
 fn is_in_pattern(pattern: Pattern, x: Int, y: Int) -> Bool {
   match pattern {
     :half => (x + y) % 2 == 0
