@@ -8,8 +8,9 @@ import cores
 import io
 import tasks
 import ./input { has_changed, piece_size, stat_stream }
+import ./marks { JobStyle }
 import ./packing
-import ./page { Filter, Style, Tally }
+import ./page { Filter, Tally }
 import ./pbm { Header, HeaderParser }
 import ./report
 import ./rules { Sheet }
@@ -40,10 +41,10 @@ spec fn Page.sheet(self, contents: [u8]) -> Sheet {
   Sheet { width: @header.width, height: @header.height, bytes: contents[@start..@end()] }
 }
 
-pub data Plan { style: Style, cores: Size, buffer_size: Size }
+pub data Plan { style: JobStyle, cores: Size, buffer_size: Size }
 
 // Returns none if one core would be as fast.
-pub fn plan(style: Style, file_size: Size) -> Plan? {
+pub fn plan(style: JobStyle, file_size: Size) -> Plan? {
   // The buffers take at most 1 MB in all, however large the file is.
   claim if result is some(chosen) {
     chosen.style == style and chosen.cores * chosen.buffer_size <= 1024 * 1024
@@ -118,7 +119,7 @@ pub fn Plan.print(self, file: io.File, original: io.Stat, pages: [Page]) -> Tall
   }
 }
 
-fn print_band(file: io.File, original: io.Stat, band: Band, style: Style, edit buffer: [u8]) {
+fn print_band(file: io.File, original: io.Stat, band: Band, style: JobStyle, edit buffer: [u8]) {
   // Nothing is printed unless the read filled its part of the buffer, so no stale row goes out.
   claim before Stdout.write(_) {
     any io.File.read_at(_, _, into) returned count { count == into.size }
@@ -146,7 +147,7 @@ fn print_band(file: io.File, original: io.Stat, band: Band, style: Style, edit b
             and band.page.sheet(contents).yields(
               band.top,
               band.bottom,
-              style,
+              style.for_page(band.page.number),
               printed[heading.size..],
               tally.black,
               tally.removed,
@@ -158,14 +159,16 @@ fn print_band(file: io.File, original: io.Stat, band: Band, style: Style, edit b
   claim Turns.count.calls.size <= 1
 
   // A page's line has the sum of its bands' tallies, and only comes after the last of them.
-  claim before report.page_line(number, tally) {
+  claim before report.page_line(number, tally, has_marks) {
     number == band.page.number
+      and has_marks == style.has_marks()
       and band.bottom == band.page.header.height
       and last Turns.count returned tally
   }
 
   (page, header) = (band.page, band.page.header)
-  var filter = Filter.for_band(header.width, header.height, style, band.top, band.bottom)
+  page_style = style.for_page(page.number)
+  var filter = Filter.for_band(header.width, header.height, page_style, band.top, band.bottom)
   edit bytes = buffer[..(filter.input_end() - filter.first_held()) * page.row_size()]
   count = file.read_at(page.start + filter.first_held() * page.row_size(), edit bytes)
   if count < bytes.size or has_changed(original, file.stat()) { fail file.error(:changed) }
@@ -183,7 +186,10 @@ fn print_band(file: io.File, original: io.Stat, band: Band, style: Style, edit b
   })
 
   page_tally = Turns.count(band, filter.tally)
-  if band.bottom == header.height { io.print_error(report.page_line(page.number, page_tally)) }
+  if band.bottom == header.height {
+    io.print_error(report.page_line(page.number, page_tally, style.has_marks()))
+  }
+
   Turns.end_turn()
 }
 

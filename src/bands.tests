@@ -10,7 +10,7 @@ fn batch_size(heights: [Int], rim: Int = 1, missing_bytes: Int = 0) -> Int {
   file = io.open("job")
   header = Header { width: 8, height: heights[0] }
   first = Page { number: 1, header, start: header.text().size }
-  small = Plan { style: Style { rim, pattern: :blank }, cores: 2, buffer_size: 10 }
+  small = Plan { style: JobStyle { rim, pattern: :blank }, cores: 2, buffer_size: 10 }
   small.batch(file, file.size(), first).size
 }
 

@@ -6,6 +6,7 @@ import io
 import ./bands { Page, Plan }
 import ./dots { row_size_of }
 import ./input { Input }
+import ./marks { JobStyle }
 import ./packing
 import ./page { Filter, Style, Tally }
 import ./pbm { Damage, Header, HeaderParser }
@@ -20,11 +21,11 @@ pub data Totals { pages: Int = 0, tally: Tally = Tally {} }
 // pages among the cores. They print them, so it's none unless `write` does too.
 pub fn filter_pages(
   edit input: Input,
-  style: Style,
+  style: JobStyle,
   sharing: Plan?,
   write: fn([u8]) fails io.Error,
 ) -> Totals {
-  claim before filter_page(_, _, used, _, _) { used == style }
+  claim before write_page(_, _, used, _, _) { used == style }
 
   // The total is the sum over all the pages and batches.
   claim if succeeds {
@@ -37,6 +38,12 @@ pub fn filter_pages(
     result.tally.black
       == filter_page.calls.sum(call => call.result?.black else 0)
         + Plan.print.calls.sum(call => call.result?.black else 0)
+  }
+
+  claim if succeeds {
+    result.tally.spared
+      == filter_page.calls.sum(call => call.result?.spared else 0)
+        + Plan.print.calls.sum(call => call.result?.spared else 0)
   }
 
   // The job only succeeds if every page did, and the input then ended between pages.
@@ -96,19 +103,22 @@ fn print_batch(edit input: Input, header: Header, plan: Plan, edit totals: Total
 fn write_page(
   edit input: Input,
   header: Header,
-  style: Style,
+  style: JobStyle,
   write: fn([u8]) fails io.Error,
   edit totals: Totals,
 ) {
-  claim before report.page_line(number, tally) {
-    number == old totals.pages + 1 and last filter_page returned tally
+  claim before filter_page(_, _, used, _, _) { used == style.for_page(old totals.pages + 1) }
+  claim before report.page_line(number, tally, has_marks) {
+    number == old totals.pages + 1
+      and has_marks == style.has_marks()
+      and last filter_page returned tally
   }
 
   var written: ProofOnly<List<u8>> = proof_only([])
-  tally = filter_page(edit input, header, style, write, edit written)
+  tally = filter_page(edit input, header, style.for_page(totals.pages + 1), write, edit written)
   totals.pages += 1
   totals.tally.add(tally)
-  io.print_error(report.page_line(totals.pages, tally))
+  io.print_error(report.page_line(totals.pages, tally, style.has_marks()))
 }
 
 fn filter_page(

@@ -8,7 +8,7 @@ import io
 import ./bands
 import ./input { Input, stat_stream }
 import ./job { BadPage, Totals }
-import ./page { Style }
+import ./marks { JobStyle }
 import ./pattern { Pattern }
 import ./report
 import ./units { Dots }
@@ -28,12 +28,12 @@ Options is cli.Cli {
 
 fn run(options: Options) {
   claim before job.filter_pages(_, style, sharing, _) {
-    style == Style { rim: options.rim, pattern: options.pattern }
+    style == JobStyle { rim: options.rim, pattern: options.pattern }
       and if sharing is some(plan) { plan.style == style }
   }
 
   // The total is the job's own, and only comes once the job and its output have both succeeded.
-  claim before report.total_line(pages, tally) {
+  claim before report.total_line(pages, tally, _) {
     last job.filter_pages returned totals
       and totals == Totals { pages, tally }
       and io.save_or_print returned _
@@ -47,7 +47,7 @@ fn run(options: Options) {
     fail cli.invalid("hollow", "the output is the input file")
   }
 
-  style = Style { rim: options.rim, pattern: options.pattern }
+  style = JobStyle { rim: options.rim, pattern: options.pattern }
   sharing = if options.out?.path() is none and input.file_size is some(size) {
     bands.plan(style, size)
   } else {
@@ -60,7 +60,7 @@ fn run(options: Options) {
   })
 
   // The total comes only once all the output has been written, so it marks a finished job.
-  io.print_error(report.total_line(totals.pages, totals.tally))
+  io.print_error(report.total_line(totals.pages, totals.tally, style.has_marks()))
 }
 
 // Whether writing to `out`, or to standard output if it's none, would change what's being read.

@@ -5,6 +5,8 @@ import server/scenarios {
 }
 import sim
 import ./bands { Plan }
+import ./marks { Mark, PageRange }
+import ./mask { Area }
 import ./plain { Grid, Sketch, SmallRim, grid_of }
 
 fn with_tool(scene: fn()) { scenarios.run(main, autostart: false, scene) }
@@ -22,19 +24,38 @@ fn hollow(arguments: Str, input: [u8] = []) -> Outcome {
 
 fn solid(width: Int, height: Int) -> Grid { grid_of(width, height, (_, _) => true) }
 
-// What a run should print, with the saving counted from the model's pages.
-fn model_outcome(pages: [Grid], rim: Int, pattern: Pattern) -> Outcome {
-  var outcome = Outcome {}, all_before = 0, all_after = 0
+// A mark as the model has it, with each of its pages listed.
+data PlainMark { pages: List<Int>, covers: fn(Int, Int) -> Bool }
+
+fn is_inside(x: Int, y: Int, left: Int, top: Int, width: Int, height: Int) -> Bool {
+  0 <= x - left < width and 0 <= y - top < height
+}
+
+// What a run should print, with the counts taken from the model's pages.
+fn model_outcome(pages: [Grid], rim: Int, pattern: Pattern, marks: [PlainMark] = []) -> Outcome {
+  var outcome = Outcome {}, all_before = 0, all_after = 0, all_spared = 0
   for index, page in pages {
-    output = page.hollowed(rim, pattern)
+    output = page.hollowed_around(rim, pattern, (x, y) => {
+      marks.any(mark => mark.pages.has(index + 1) and mark.covers(x, y))
+    })
+
     outcome.stdout.append(output.pbm())
-    outcome.stderr += "page {index + 1}: {saving(page.black_count(), output.black_count())}\n"
+    outcome.stderr += "page {index + 1}: {saving(page.black_count(), output.black_count())}"
+    if not marks.is_empty() {
+      spared = output.black_count() - page.hollowed(rim, pattern).black_count()
+      outcome.stderr += ", spared {spared.with_commas()}"
+      all_spared += spared
+    }
+
+    outcome.stderr += "\n"
     all_before += page.black_count()
     all_after += output.black_count()
   }
 
   noun = if pages.size == 1 { "page" } else { "pages" }
-  outcome.stderr += "total for {pages.size} {noun}: {saving(all_before, all_after)}\n"
+  outcome.stderr += "total for {pages.size} {noun}: {saving(all_before, all_after)}"
+  if not marks.is_empty() { outcome.stderr += ", spared {all_spared.with_commas()}" }
+  outcome.stderr += "\n"
   outcome
 }
 
@@ -179,13 +200,15 @@ test "a reader that goes away ends the tool with 141" with scenarios {
 }
 
 // This is main with buffers so small that three cores share pages that the model can check.
-fn main_on_cores() -> u8 {
-  style = Style { rim: 2, pattern: :quarter }
+fn main_on_cores() -> u8 { run_on_cores([]) }
+
+fn run_on_cores(marks: [Mark]) -> u8 {
+  style = JobStyle { rim: 2, pattern: :quarter, marks }
   plan = Plan { style, cores: 3, buffer_size: 40 }
   {
     var input = Input.open("in.pbm", plan.buffer_size), totals = Totals {}
     io.with_stdout(write => { totals = job.filter_pages(edit input, style, plan, write) })
-    io.print_error(report.total_line(totals.pages, totals.tally))
+    io.print_error(report.total_line(totals.pages, totals.tally, style.has_marks()))
   } catch failure {
     return match failure {
       BadPage(bad) => io.report(1, "hollow: page {bad.number}: {bad.damage.message}")
@@ -209,6 +232,31 @@ test "however the cores are timed, pages come out in order" with scenarios {
   pages = [tall_page(230), tall_page(201), solid(7, 7), tall_page(430), solid(70, 5)]
   expected = model_outcome(pages, 2, :quarter)
   with_cores(pages.flat_map(page => page.pbm()), () => {
+    simulate(only: [], () => { expect hollow("") == expected })
+  })
+}
+
+fn marked_main_on_cores() -> u8 {
+  run_on_cores([
+    Mark {
+      pages: [PageRange { first: 2 }],
+      area: Area { left: 3, top: 2, right: 11, bottom: 100 },
+    },
+    Mark {
+      pages: [PageRange { first: 1, step: 3 }],
+      area: Area { left: 9, top: 80, right: 30, bottom: 300 },
+    },
+  ])
+}
+
+test "marks find their pages and rows, whichever core has them" with scenarios {
+  pages = [tall_page(230), tall_page(201), solid(7, 7), tall_page(430), solid(70, 5)]
+  expected = model_outcome(pages, 2, :quarter, [
+    PlainMark { pages: [2, 3, 4, 5], covers: is_inside(_, _, 3, 2, 8, 98) },
+    PlainMark { pages: [1, 4], covers: is_inside(_, _, 9, 80, 21, 220) },
+  ])
+  scenarios.run(marked_main_on_cores, autostart: false, () => {
+    write_file("in.pbm", pages.flat_map(page => page.pbm()))
     simulate(only: [], () => { expect hollow("") == expected })
   })
 }

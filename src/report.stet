@@ -2,19 +2,30 @@
 
 import ./page { Tally }
 
-pub fn page_line(number: Int, tally: Tally) -> Text {
-  claim result.ends_with(describe(tally))
+pub fn page_line(number: Int, tally: Tally, has_marks: Bool) -> Text {
+  claim result.ends_with(describe(tally, has_marks))
 
-  "page {number}: {describe(tally)}"
+  "page {number}: {describe(tally, has_marks)}"
 }
 
-pub fn total_line(pages: Int, tally: Tally) -> Text {
-  claim result.ends_with(describe(tally))
+pub fn total_line(pages: Int, tally: Tally, has_marks: Bool) -> Text {
+  claim result.ends_with(describe(tally, has_marks))
 
-  "total for {pages.with_noun("page", "pages")}: {describe(tally)}"
+  "total for {pages.with_noun("page", "pages")}: {describe(tally, has_marks)}"
 }
 
-fn describe(tally: Tally) -> Text {
+fn describe(tally: Tally, has_marks: Bool) -> Text {
+  claim result.starts_with(saving(tally))
+  claim if has_marks {
+    result.ends_with(", spared ".bytes + decimal_with_commas(tally.spared))
+  } else {
+    result == saving(tally)
+  }
+
+  if has_marks { "{saving(tally)}, spared {tally.spared.with_commas()}" } else { saving(tally) }
+}
+
+fn saving(tally: Tally) -> Text {
   claim result.starts_with(
     "saved ".bytes
       + decimal_with_commas(tally.removed)

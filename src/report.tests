@@ -1,9 +1,15 @@
-test describe {
+test saving {
   Tally { black: 0, removed: 0 }       => "saved 0 of 0 black dots"
   Tally { black: 5, removed: 0 }       => "saved 0 of 5 black dots (0.0%)"
   Tally { black: 3000, removed: 2000 } => "saved 2,000 of 3,000 black dots (66.6%)"
 }
 
+test describe {
+  Tally { black: 4, removed: 1 }, false     => "saved 1 of 4 black dots (25.0%)"
+  Tally {}, true                            => "saved 0 of 0 black dots, spared 0"
+  Tally { black: 3000, spared: 2000 }, true => "saved 0 of 3,000 black dots (0.0%), spared 2,000"
+}
+
 test "the largest page doesn't overflow" {
-  expect describe(Tally { black: 1 << 62, removed: (1 << 62) - 1 }).ends_with("(99.9%)")
+  expect saving(Tally { black: 1 << 62, removed: (1 << 62) - 1 }).ends_with("(99.9%)")
 }
