@@ -8,6 +8,7 @@ import io
 import ./bands
 import ./input { Input, stat_stream }
 import ./job { BadPage, Totals }
+import ./keep { Keep }
 import ./marks { JobStyle }
 import ./pattern { Pattern }
 import ./report
@@ -15,11 +16,14 @@ import ./units { Dots }
 
 // Saves toner by hollowing out the heavy black areas of binary PBM pages.
 // Strokes up to two rims thick are untouched. The default rim suits 600 dots per inch.
+// PAGES is a list, with commas, of N, N-M and N- (to the end). A range may end in /STEP, so 1-/3 is
+// pages 1, 4, 7 and so on. --keep without PAGES is for every page. Give as many marks as you need.
 data Options {
   file: cli.FileOrDash?,        // the pages to read, in place of standard input
   out: cli.FileOrDash?,         // where to write them, in place of standard output
   rim: Dots = 10,               // keep black dots that are this close to white
   pattern: Pattern = :quarter,  // how much ink stays inside
+  keeps: List<Keep>,
 }
 
 Options is cli.Cli {
@@ -28,7 +32,7 @@ Options is cli.Cli {
 
 fn run(options: Options) {
   claim before job.filter_pages(_, style, sharing, _) {
-    style == JobStyle { rim: options.rim, pattern: options.pattern }
+    (style.rim, style.pattern) == (options.rim, options.pattern)
       and if sharing is some(plan) { plan.style == style }
   }
 
@@ -47,7 +51,12 @@ fn run(options: Options) {
     fail cli.invalid("hollow", "the output is the input file")
   }
 
-  style = JobStyle { rim: options.rim, pattern: options.pattern }
+  style = JobStyle {
+    rim: options.rim,
+    pattern: options.pattern,
+    marks: options.keeps.map(keep => keep.to_mark()),
+  }
+
   sharing = if options.out?.path() is none and input.file_size is some(size) {
     bands.plan(style, size)
   } else {

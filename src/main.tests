@@ -81,6 +81,64 @@ test "a job's pages and report are the model's" (
   })
 }
 
+// Each byte of `rows` is a row of a page that's 8 dots wide.
+fn narrow_page(rows: Str) -> Text { "P4\n8 {rows.size}\n{rows}" }
+
+// A page that's black, but for its first column.
+fn block(height: Int) -> Text { narrow_page("\u{7f}".repeat(height)) }
+
+test "a rectangle stays solid, and its dots are reported as spared" with scenarios {
+  stderr = """
+    page 1: saved 19 of 49 black dots (38.7%), spared 6
+    total for 1 page: saved 19 of 49 black dots (38.7%), spared 6
+
+    """
+  with_tool(() => {
+    expect run_command("--rim 1 --pattern blank --keep 3,2,2,3", input: block(7))
+      == CommandResult { stdout: narrow_page("\u{7f}AYYYA\u{7f}"), stderr }
+  })
+}
+
+test "marks may overlap and run off the page, and a dot is spared once" with scenarios {
+  with_tool(() => {
+    outcome =
+      run_command("-r 1 -p quarter --keep 4,3,2147483647,100 --keep 3,2,3,2", input: block(7))
+    expect outcome.exit_code == 0 and outcome.stdout == narrow_page("\u{7f}c]\u{7f}Oo\u{7f}")
+    expect outcome.stderr.ends_with(
+      "total for 1 page: saved 8 of 49 black dots (16.3%), spared 9\n"
+    )
+  })
+}
+
+test "marks are on the pages that they name, whose headers and spare bits are as usual"
+    with scenarios {
+  (part, plain) = (narrow_page("\u{7f}q\u{7f}"), narrow_page("\u{7f}A\u{7f}"))
+  with_tool(() => {
+    write_file("job.pbm", "{block(3)}P4 # scan\n7 3\n\u{7f}\u{7f}\u{7f}{block(3).repeat(4)}")
+    outcome = run_command("-r 1 -p blank --keep 1-/3,5:0,0,4,3 --keep-pages 2-5/4 job.pbm")
+    expect outcome.exit_code == 0
+      and outcome.stdout == "{part}P4\n7 3\n~~~{plain}{part}{part}{plain}"
+    expect outcome.stderr.lines()[2].ends_with(", spared 0")
+    expect outcome.stderr.ends_with(
+      "total for 6 pages: saved 19 of 123 black dots (15.4%), spared 10\n"
+    )
+  })
+}
+
+test "a wrong mark exits with 2, writes no pages, and is named" with scenarios {
+  (arguments, name) = each(
+    ("--keep-pages 1,5-3", "--keep-pages "),
+    ("--keep 0,0,1,1 --keep-pages 0", "--keep-pages "),
+    ("--keep-pages", "--keep-pages "),
+    ("--keep-pages 1 --keep 0,0,0,1", "--keep "),
+    ("--keep -1,0,1,1", "--keep "),
+  )
+  with_tool(() => {
+    outcome = run_command(arguments, input: block(3))
+    expect outcome.exit_code == 2 and outcome.stdout == "" and outcome.stderr.contains(name)
+  })
+}
+
 test "the defaults, from a file or from standard input" with scenarios {
   page = grid_of(60, 30, (x, _) => x != 20 and x < 42)  // The strokes are 20 and 21 dots thick.
   expected = model_outcome([page], 10, :quarter)

@@ -1,0 +1,102 @@
+// The options that mark what has to stay solid.
+
+must not panic
+
+import cli
+import ./marks { Count, Mark, PageRange }
+import ./mask { Area }
+
+// They're read as one list, which keeps the order that they were given in.
+pub type Keep =
+  | keep(Rectangle)    // leave a rectangle solid, in dots from the page's top left dot, 0,0
+  | keep_pages(Pages)  // leave whole pages solid
+
+pub Keep is cli.Cli {
+  keep as "--keep [PAGES:]LEFT,TOP,WIDTH,HEIGHT", keep_pages as "--keep-pages PAGES"
+}
+
+type Number = Int where 0 <= it < 1 << 31
+
+pub type Pages { typed: Text, ranges: List<PageRange> }
+
+pub type Rectangle {
+  typed: Text,
+  ranges: List<PageRange>,
+  left: Number,
+  top: Number,
+  width: Count,
+  height: Count,
+}
+
+const whole_page = Area { left: 0, top: 0, right: 1 << 31, bottom: 1 << 31 }
+
+pub fn Keep.to_mark(self) -> Mark {
+  match self {
+    :keep(rectangle) => Mark { pages: rectangle.ranges, area: rectangle.area() }
+    :keep_pages(pages) => Mark { pages: pages.ranges, area: whole_page }
+  }
+}
+
+fn Rectangle.area(self) -> Area {
+  Area { left: @left, top: @top, right: @left + @width, bottom: @top + @height }
+}
+
+pub Pages is Shown {
+  fn text(self) -> Text { @typed }
+}
+
+pub Pages is FromText {
+  misfit = "must be like 1,3-5,8-/2, with numbers from 1 to 2,147,483,647 and no backward range"
+
+  fn read(text: Str) -> Pages? { Pages { typed: text, ranges: try parse_pages(text) } }
+}
+
+pub Rectangle is Shown {
+  fn text(self) -> Text { @typed }
+}
+
+pub Rectangle is FromText {
+  misfit = "must be [PAGES:]LEFT,TOP,WIDTH,HEIGHT, with no number over 2,147,483,647, "
+    + "no page, step, width or height of 0, and no backward range"
+
+  fn read(text: Str) -> Rectangle? {
+    (pages, sides) = match text.cut(':') {
+      (before, some(after)) => (before, after)
+      (_, none) => ("1-", text)
+    }
+
+    [left, top, width, height] = sides.split(',').list() else return none
+    Rectangle {
+      typed: text,
+      ranges: try parse_pages(pages),
+      left: try parse_number(left),
+      top: try parse_number(top),
+      width: try parse_count(width),
+      height: try parse_count(height),
+    }
+  }
+}
+
+fn parse_pages(text: Str) -> List<PageRange>? {
+  var ranges = List<PageRange>()
+  for item in text.split(',') { ranges.push(try parse_range(item)) }
+  ranges
+}
+
+// Reads N, N-M or N-. The last two may end in /STEP.
+fn parse_range(text: Str) -> PageRange? {
+  (start, after_dash) = text.cut('-')
+  first = try parse_count(start)
+  rest = after_dash else return PageRange { first, last: first }
+
+  (end, after_slash) = rest.cut('/')
+  step = try parse_count(after_slash else "1")
+  if end.is_empty() { return PageRange { first, step } }
+
+  last = try parse_count(end)
+  if last < first { return none }
+  PageRange { first, last, step }
+}
+
+fn parse_number(text: Str) -> Number? { Number.of(try text.parse_digits(10)) }
+fn parse_count(text: Str) -> Count? { Count.of(try text.parse_digits(10)) }
