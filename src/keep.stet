@@ -8,12 +8,14 @@ import ./mask { Area }
 
 // They're read as one list, which keeps the order that they were given in.
 pub type Keep =
-  | keep(Rectangle)    // leave a rectangle solid, in dots from the page's top left dot, 0,0
+  | keep(Rectangle)    // leave a rectangle solid, in dots from 0,0 at the top left, or in mm
   | keep_pages(Pages)  // leave whole pages solid
 
 pub Keep is cli.Cli {
-  keep as "--keep [PAGES:]LEFT,TOP,WIDTH,HEIGHT", keep_pages as "--keep-pages PAGES"
+  keep as "--keep [PAGES:]LEFT,TOP,WIDTH,HEIGHT[mm]", keep_pages as "--keep-pages PAGES"
 }
+
+pub type Dpi = Int where 1 <= it <= 100_000
 
 type Number = Int where 0 <= it < 1 << 31
 
@@ -26,19 +28,33 @@ pub type Rectangle {
   top: Number,
   width: Count,
   height: Count,
+  is_in_mm: Bool,
 }
 
 const whole_page = Area { left: 0, top: 0, right: 1 << 31, bottom: 1 << 31 }
 
-pub fn Keep.to_mark(self) -> Mark {
+// Returns none if it's in millimetres, and there's no `dpi`.
+pub fn Keep.to_mark(self, dpi: Dpi?) -> Mark? {
   match self {
-    :keep(rectangle) => Mark { pages: rectangle.ranges, area: rectangle.area() }
+    :keep(rectangle) => Mark { pages: rectangle.ranges, area: try rectangle.area(dpi) }
     :keep_pages(pages) => Mark { pages: pages.ranges, area: whole_page }
   }
 }
 
-fn Rectangle.area(self) -> Area {
-  Area { left: @left, top: @top, right: @left + @width, bottom: @top + @height }
+fn Rectangle.area(self, dpi: Dpi?) -> Area? {
+  if not @is_in_mm {
+    return Area { left: @left, top: @top, right: @left + @width, bottom: @top + @height }
+  }
+
+  (left, right) = dots_touched(@left, @width, try dpi)
+  (top, bottom) = dots_touched(@top, @height, try dpi)
+  Area { left, top, right, bottom }
+}
+
+// Where the dots begin and end that are even partly inside a stretch of millimetres. Ten inches
+// are exactly 254 mm.
+fn dots_touched(start: Number, length: Count, dpi: Dpi) -> (Size, Size) {
+  (start * 10 * dpi / 254, ((start + length) * 10 * dpi).ceil_div(254))
 }
 
 pub Pages is Shown {
@@ -56,7 +72,7 @@ pub Rectangle is Shown {
 }
 
 pub Rectangle is FromText {
-  misfit = "must be [PAGES:]LEFT,TOP,WIDTH,HEIGHT, with no number over 2,147,483,647, "
+  misfit = "must be [PAGES:]LEFT,TOP,WIDTH,HEIGHT[mm], with no number over 2,147,483,647, "
     + "no page, step, width or height of 0, and no backward range"
 
   fn read(text: Str) -> Rectangle? {
@@ -65,7 +81,7 @@ pub Rectangle is FromText {
       (_, none) => ("1-", text)
     }
 
-    [left, top, width, height] = sides.split(',').list() else return none
+    [left, top, width, height] = sides.trim_suffix("mm").split(',').list() else return none
     Rectangle {
       typed: text,
       ranges: try parse_pages(pages),
@@ -73,6 +89,7 @@ pub Rectangle is FromText {
       top: try parse_number(top),
       width: try parse_count(width),
       height: try parse_count(height),
+      is_in_mm: sides.ends_with("mm"),
     }
   }
 }

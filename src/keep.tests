@@ -36,10 +36,23 @@ test "a wrong rectangle is refused" {
     "0, 0,1,1",
     "0,0,1,1.5",
     "0,0,1,1cm",
+    "0,0,1,1MM",
+    "0,0,1,1mmmm",
+    "0,0,1,mm",
+    "0mm,0,1,1mm",
+    "0,0,1,0mm",
     "2147483648,0,1,1",
     "0,2147483648,1,1",
     "0,0,2147483648,1",
     "0,0,1,2147483648",
   )
   expect Rectangle.read(text) is none
+}
+
+test dots_touched {
+  119, 78, 600                          => (2811, 4654)
+  127, 127, 600                         => (3000, 6000)  // Both ends fall between two dots.
+  0, 1, 1                               => (0, 1)
+  25, 1, 1                              => (0, 2)
+  2_147_483_647, 2_147_483_647, 100_000 => (8_454_660_027_559, 16_909_320_055_119)
 }

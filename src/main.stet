@@ -8,8 +8,8 @@ import io
 import ./bands
 import ./input { Input, stat_stream }
 import ./job { BadPage, Totals }
-import ./keep { Keep }
-import ./marks { JobStyle }
+import ./keep { Dpi, Keep }
+import ./marks { JobStyle, Mark }
 import ./pattern { Pattern }
 import ./report
 import ./units { Dots }
@@ -24,10 +24,25 @@ data Options {
   rim: Dots = 10,               // keep black dots that are this close to white
   pattern: Pattern = :quarter,  // how much ink stays inside
   keeps: List<Keep>,
+  dpi: Dpi?,  // the pages' dots per inch, which a --keep in mm needs
 }
 
 Options is cli.Cli {
-  file as "FILE", out as "-o --out", rim as "-r --rim DOTS", pattern as "-p --pattern"
+  file as "FILE",
+  out as "-o --out",
+  rim as "-r --rim DOTS",
+  pattern as "-p --pattern",
+  dpi as "--dpi N"
+}
+
+fn Options.style(self) -> JobStyle {
+  var marks = List<Mark>()
+  for keep in @keeps {
+    mark = keep.to_mark(@dpi) else fail cli.invalid("hollow", "--dpi is needed for a --keep in mm")
+    marks.push(mark)
+  }
+
+  JobStyle { rim: @rim, pattern: @pattern, marks }
 }
 
 fn run(options: Options) {
@@ -45,16 +60,12 @@ fn run(options: Options) {
 
   claim if succeeds { report.total_line called }
 
+  style = options.style()
+
   // The removed dots can't be put back, so the original has to survive.
   var input = Input.open(options.file?.path())
   if would_overwrite(input, options.out?.path()) {
     fail cli.invalid("hollow", "the output is the input file")
-  }
-
-  style = JobStyle {
-    rim: options.rim,
-    pattern: options.pattern,
-    marks: options.keeps.map(keep => keep.to_mark()),
   }
 
   sharing = if options.out?.path() is none and input.file_size is some(size) {

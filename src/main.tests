@@ -5,7 +5,7 @@ import server/scenarios {
 }
 import sim
 import ./bands { Plan }
-import ./marks { Mark, PageRange }
+import ./marks { PageRange }
 import ./mask { Area }
 import ./plain { Grid, Sketch, SmallRim, grid_of }
 
@@ -125,6 +125,32 @@ test "marks are on the pages that they name, whose headers and spare bits are as
   })
 }
 
+test "a dot that's even partly inside a rectangle of millimetres is marked" with scenarios {
+  with_tool(() => {
+    outcome = run_command("-r 1 -p blank --keep 2,1,1,1mm --dpi 40", input: block(7))
+    expect outcome.exit_code == 0 and outcome.stdout == narrow_page("\u{7f}YYYAA\u{7f}")
+    expect outcome.stderr.ends_with("saved 19 of 49 black dots (38.7%), spared 6\n")
+  })
+}
+
+test "a dot that only borders a rectangle of millimetres isn't marked" with scenarios {
+  with_tool(() => {
+    arguments = "-r 1 -p blank --keep 1:0,0,1,1mm --keep 2:1,1,1,1mm --dpi 127"
+    outcome = run_command(arguments, input: block(7).repeat(2))
+    expect outcome.exit_code == 0
+    expect outcome.stdout == narrow_page("\u{7f}yyyyA\u{7f}") + narrow_page("\u{7f}AAAAG\u{7f}")
+    expect outcome.stderr.ends_with("saved 36 of 98 black dots (36.7%), spared 14\n")
+  })
+}
+
+test "--dpi changes nothing else" with scenarios {
+  arguments = each("-r 1", "-r 1 --keep 3,2,2,3")
+  with_tool(() => {
+    expect run_command("--dpi 100000 {arguments}", input: block(7))
+      == run_command(arguments, input: block(7))
+  })
+}
+
 test "a wrong mark exits with 2, writes no pages, and is named" with scenarios {
   (arguments, name) = each(
     ("--keep-pages 1,5-3", "--keep-pages "),
@@ -132,6 +158,9 @@ test "a wrong mark exits with 2, writes no pages, and is named" with scenarios {
     ("--keep-pages", "--keep-pages "),
     ("--keep-pages 1 --keep 0,0,0,1", "--keep "),
     ("--keep -1,0,1,1", "--keep "),
+    ("--keep 119,13,78,53mm", "--dpi "),
+    ("--dpi 0", "--dpi "),
+    ("--keep 1,1,1,1mm --dpi 100001", "--dpi "),
   )
   with_tool(() => {
     outcome = run_command(arguments, input: block(3))
