@@ -6,7 +6,7 @@ import io
 import ./bands { Page, Plan }
 import ./dots { row_size_of }
 import ./input { Input }
-import ./marks { JobStyle }
+import ./marks { JobStyle, Mark }
 import ./packing
 import ./page { Filter, Style, Tally }
 import ./pbm { Damage, Header, HeaderParser }
@@ -15,7 +15,17 @@ import ./rules { Sheet }
 
 pub data BadPage { number: Int, damage: Damage }
 
-pub data Totals { pages: Int = 0, tally: Tally = Tally {} }
+pub data Totals {
+  pages: Int = 0,
+  tally: Tally = Tally {},
+  unused: List<Mark> = [],  // The marks that are on none of those pages.
+}
+
+fn Totals.count_page(edit self, header: Header) {
+  number = @pages + 1
+  @pages = number
+  @unused.retain(mark => not mark.is_on(number, header))
+}
 
 // Reports each page once all of its rows have been written. `sharing` says how to share a file's
 // pages among the cores. They print them, so it's none unless `write` does too.
@@ -53,7 +63,7 @@ pub fn filter_pages(
 
   claim if succeeds { Input.fill never failed }
 
-  var totals = Totals {}
+  var totals = Totals { unused: style.marks }
   {
     while read_header(edit input) is some(header) {
       if sharing is some(plan) and print_batch(edit input, header, plan, edit totals) { continue }
@@ -94,7 +104,7 @@ fn print_batch(edit input: Input, header: Header, plan: Plan, edit totals: Total
   last = pages.last() else return false
 
   totals.tally.add(plan.print(file, original, pages))
-  totals.pages = last.number
+  for page in pages { totals.count_page(page.header) }
   input.seek(last.end())
   true
 }
@@ -116,7 +126,7 @@ fn write_page(
 
   var written: ProofOnly<List<u8>> = proof_only([])
   tally = filter_page(edit input, header, style.for_page(totals.pages + 1), write, edit written)
-  totals.pages += 1
+  totals.count_page(header)
   totals.tally.add(tally)
   io.print_error(report.page_line(totals.pages, tally, style.has_marks()))
 }

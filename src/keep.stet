@@ -36,8 +36,16 @@ const whole_page = Area { left: 0, top: 0, right: 1 << 31, bottom: 1 << 31 }
 // Returns none if it's in millimetres, and there's no `dpi`.
 pub fn Keep.to_mark(self, dpi: Dpi?) -> Mark? {
   match self {
-    :keep(rectangle) => Mark { pages: rectangle.ranges, area: try rectangle.area(dpi) }
-    :keep_pages(pages) => Mark { pages: pages.ranges, area: whole_page }
+    :keep(rectangle) => Mark {
+      option: "--keep {rectangle}",
+      pages: rectangle.ranges,
+      area: try rectangle.area(dpi),
+    }
+    :keep_pages(pages) => Mark {
+      option: "--keep-pages {pages}",
+      pages: pages.ranges,
+      area: whole_page,
+    }
   }
 }
 

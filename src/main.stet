@@ -54,7 +54,7 @@ fn run(options: Options) {
   // The total is the job's own, and only comes once the job and its output have both succeeded.
   claim before report.total_line(pages, tally, _) {
     last job.filter_pages returned totals
-      and totals == Totals { pages, tally }
+      and (pages, tally) == (totals.pages, totals.tally)
       and io.save_or_print returned _
   }
 
@@ -80,6 +80,7 @@ fn run(options: Options) {
   })
 
   // The total comes only once all the output has been written, so it marks a finished job.
+  for mark in totals.unused { io.print_error(report.warning_line(mark)) }
   io.print_error(report.total_line(totals.pages, totals.tally, style.has_marks()))
 }
 

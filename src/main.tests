@@ -5,8 +5,6 @@ import server/scenarios {
 }
 import sim
 import ./bands { Plan }
-import ./marks { PageRange }
-import ./mask { Area }
 import ./plain { Grid, Sketch, SmallRim, grid_of }
 
 fn with_tool(scene: fn()) { scenarios.run(main, autostart: false, scene) }
@@ -25,7 +23,7 @@ fn hollow(arguments: Str, input: [u8] = []) -> Outcome {
 fn solid(width: Int, height: Int) -> Grid { grid_of(width, height, (_, _) => true) }
 
 // A mark as the model has it, with each of its pages listed.
-data PlainMark { pages: List<Int>, covers: fn(Int, Int) -> Bool }
+data PlainMark { option: Text, pages: List<Int>, covers: fn(Int, Int) -> Bool }
 
 fn is_inside(x: Int, y: Int, left: Int, top: Int, width: Int, height: Int) -> Bool {
   0 <= x - left < width and 0 <= y - top < height
@@ -50,6 +48,15 @@ fn model_outcome(pages: [Grid], rim: Int, pattern: Pattern, marks: [PlainMark] =
     outcome.stderr += "\n"
     all_before += page.black_count()
     all_after += output.black_count()
+  }
+
+  for mark in marks {
+    is_on_a_page = mark.pages.any(number => {
+      pages.get(number - 1) is some(page)
+        and grid_of(page.width, page.height, mark.covers).black_count() > 0
+    })
+
+    if not is_on_a_page { outcome.stderr += "warning: {mark.option} is on no page\n" }
   }
 
   noun = if pages.size == 1 { "page" } else { "pages" }
@@ -148,6 +155,47 @@ test "--dpi changes nothing else" with scenarios {
   with_tool(() => {
     expect run_command("--dpi 100000 {arguments}", input: block(7))
       == run_command(arguments, input: block(7))
+  })
+}
+
+test "marks that are on no page are listed before the total, in the order given" with scenarios {
+  stderr = """
+    page 1: saved 5 of 21 black dots (23.8%), spared 0
+    page 2: saved 5 of 21 black dots (23.8%), spared 0
+    warning: --keep-pages 3- is on no page
+    warning: --keep 8,0,5,5 is on no page
+    total for 2 pages: saved 10 of 42 black dots (23.8%), spared 0
+
+    """
+  with_tool(() => {
+    arguments = "-r 1 -p blank --keep-pages 3- --keep 0,0,1,1 --keep 8,0,5,5"
+    expect run_command(arguments, input: block(3).repeat(2))
+      == CommandResult { stdout: narrow_page("\u{7f}A\u{7f}").repeat(2), stderr }
+  })
+}
+
+test "a warning has the value as typed, each time, and spare bits aren't dots" with scenarios {
+  with_tool(() => {
+    outcome =
+      run_command("--keep=01:07,0,1,1 --keep-pages 02 --keep 01:07,0,1,1", input: "P4 7 1 x")
+    expect outcome.stderr.lines()[1..4] == [
+      "warning: --keep 01:07,0,1,1 is on no page",
+      "warning: --keep-pages 02 is on no page",
+      "warning: --keep 01:07,0,1,1 is on no page",
+    ]
+  })
+}
+
+test "damage on a marked page fails the job, which has no warnings" with scenarios {
+  stderr = """
+    page 1: saved 0 of 21 black dots (0.0%), spared 5
+    hollow: page 2: the input ends before the page does
+
+    """
+  with_tool(() => {
+    outcome =
+      run_command("-r 1 -p blank --keep-pages 1- --keep-pages 9", input: "{block(3)}P4 8 3 x")
+    expect outcome.exit_code == 1 and outcome.stderr == stderr
   })
 }
 
@@ -295,6 +343,7 @@ fn run_on_cores(marks: [Mark]) -> u8 {
   {
     var input = Input.open("in.pbm", plan.buffer_size), totals = Totals {}
     io.with_stdout(write => { totals = job.filter_pages(edit input, style, plan, write) })
+    for mark in totals.unused { io.print_error(report.warning_line(mark)) }
     io.print_error(report.total_line(totals.pages, totals.tally, style.has_marks()))
   } catch failure {
     return match failure {
@@ -324,23 +373,34 @@ test "however the cores are timed, pages come out in order" with scenarios {
 }
 
 fn marked_main_on_cores() -> u8 {
-  run_on_cores([
-    Mark {
-      pages: [PageRange { first: 2 }],
-      area: Area { left: 3, top: 2, right: 11, bottom: 100 },
-    },
-    Mark {
-      pages: [PageRange { first: 1, step: 3 }],
-      area: Area { left: 9, top: 80, right: 30, bottom: 300 },
-    },
-  ])
+  words = "--keep 2-:3,2,8,98 --keep 1-3:0,230,5,5 --keep 1-/3:9,80,21,220 --keep 2:18,200,1,1"
+  options = cli.parse<Marking>("hollow", words.words().list()) catch _ { return 2 }
+  run_on_cores(options.keeps.filter_map(keep => keep.to_mark(none)))
 }
+
+data Marking { keeps: List<Keep> }
+
+Marking is cli.Cli
 
 test "marks find their pages and rows, whichever core has them" with scenarios {
   pages = [tall_page(230), tall_page(201), solid(7, 7), tall_page(430), solid(70, 5)]
   expected = model_outcome(pages, 2, :quarter, [
-    PlainMark { pages: [2, 3, 4, 5], covers: is_inside(_, _, 3, 2, 8, 98) },
-    PlainMark { pages: [1, 4], covers: is_inside(_, _, 9, 80, 21, 220) },
+    PlainMark {
+      option: "--keep 2-:3,2,8,98",
+      pages: [2, 3, 4, 5],
+      covers: is_inside(_, _, 3, 2, 8, 98),
+    },
+    PlainMark {
+      option: "--keep 1-3:0,230,5,5",
+      pages: [1, 2, 3],
+      covers: is_inside(_, _, 0, 230, 5, 5),
+    },
+    PlainMark {
+      option: "--keep 1-/3:9,80,21,220",
+      pages: [1, 4],
+      covers: is_inside(_, _, 9, 80, 21, 220),
+    },
+    PlainMark { option: "--keep 2:18,200,1,1", pages: [2], covers: is_inside(_, _, 18, 200, 1, 1) },
   ])
   scenarios.run(marked_main_on_cores, autostart: false, () => {
     write_file("in.pbm", pages.flat_map(page => page.pbm()))

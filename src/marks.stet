@@ -3,6 +3,7 @@
 import ./mask { Area }
 import ./page { Style }
 import ./pattern { Pattern }
+import ./pbm { Header }
 import ./units { Dots }
 
 pub type Count = Int where 1 <= it < 1 << 31
@@ -14,9 +15,17 @@ fn PageRange.has(self, number: Int) -> Bool {
   @first <= number <= (@last else number) and (number - @first) % @step == 0
 }
 
-pub data Mark { pages: List<PageRange>, area: Area }
+// `option` is how the user gave it, such as "--keep-pages 3-".
+pub data Mark { option: Text, pages: List<PageRange>, area: Area }
 
 fn Mark.names_page(self, number: Int) -> Bool { @pages.any(range => range.has(number)) }
+
+// Whether it covers any dot of this page, black or white.
+pub fn Mark.is_on(self, number: Int, header: Header) -> Bool {
+  @names_page(number)
+    and @area.left < min(@area.right, header.width)
+    and @area.top < min(@area.bottom, header.height)
+}
 
 // What to do to a whole job.
 pub data JobStyle { rim: Dots, pattern: Pattern, marks: List<Mark> = [] }

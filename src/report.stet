@@ -1,5 +1,6 @@
 // The lines that tell the user what was saved.
 
+import ./marks { Mark }
 import ./page { Tally }
 
 pub fn page_line(number: Int, tally: Tally, has_marks: Bool) -> Text {
@@ -7,6 +8,8 @@ pub fn page_line(number: Int, tally: Tally, has_marks: Bool) -> Text {
 
   "page {number}: {describe(tally, has_marks)}"
 }
+
+pub fn warning_line(unused: Mark) -> Text { "warning: {unused.option} is on no page" }
 
 pub fn total_line(pages: Int, tally: Tally, has_marks: Bool) -> Text {
   claim result.ends_with(describe(tally, has_marks))
