@@ -88,6 +88,90 @@ test "a job's pages and report are the model's" (
   })
 }
 
+// A mark to type. With no rectangle it's for whole pages, and with no spans for every page.
+data DrawnMark { spans: Spans, rectangle: (Place, Place, Length, Length)?, is_in_mm: Bool }
+type Span = only(Few) | between(Few, more: Few, step: Few) | onward(Few, step: Few)
+type Spans = List<Span> where it.size <= 2
+type DrawnMarks = List<DrawnMark> where it.size <= 4
+type Few = Int where 1 <= it <= 4
+type Place = Int where 0 <= it <= 20
+type Length = Int where 1 <= it <= 40
+type LowDpi = Int where 1 <= it <= 130
+
+// Returns it as it's typed, and its pages, as far as a generated job goes.
+fn Span.spelled_out(self) -> (Text, List<Int>) {
+  (text, first, last, step) = match self {
+    :only(page) => ("{page}", page, page, 1)
+    :between(first, more, step) =>
+      ("{first}-{first + more - 1}/{step}", first, first + more - 1, step)
+    :onward(first, step) => ("{first}-/{step}", first, 9, step)
+  }
+
+  var pages = List<Int>(), page: Int = first
+  while page <= last {
+    pages.push(page)
+    page += step
+  }
+
+  (text, pages)
+}
+
+fn DrawnMark.plain(self, dpi: Int) -> PlainMark {
+  list = @spans.map(span => span.spelled_out().0).join(",")
+  pages: List<Int> = if @spans.is_empty() {
+    [1, 2, 3]
+  } else {
+    @spans.flat_map(span => span.spelled_out().1)
+  }
+
+  (left, top, width, height) = @rectangle else {
+    option = "--keep-pages {if list.is_empty() { "1-" } else { list }}"
+    return PlainMark { option, pages, covers: is_inside(_, _, 0, 0, 999, 999) }
+  }
+
+  option = "--keep {list}{if list.is_empty() { "" } else { ":" }}{left},{top},{width},{height}"
+  if not @is_in_mm {
+    return PlainMark { option, pages, covers: is_inside(_, _, left, top, width, height) }
+  }
+
+  PlainMark {
+    option: "{option}mm",
+    pages,
+    covers: is_partly_inside(_, _, left, top, width, height, dpi),
+  }
+}
+
+// In a unit that's small enough, a dot is 254 long, and a millimetre is 10 times the resolution.
+fn is_partly_inside(
+  x: Int,
+  y: Int,
+  left: Int,
+  top: Int,
+  width: Int,
+  height: Int,
+  dpi: Int,
+) -> Bool {
+  mm = 10 * dpi
+  max(254 * x, left * mm) < min(254 * (x + 1), (left + width) * mm)
+    and max(254 * y, top * mm) < min(254 * (y + 1), (top + height) * mm)
+}
+
+test "a marked job's pages, report and warnings are the model's" (
+  sketches: Sketches,
+  rim: Few,
+  pattern: Pattern,
+  drawn: DrawnMarks,
+  dpi: LowDpi,
+) with scenarios {
+  pages = sketches.map(sketch => sketch.draw())
+  marks = drawn.map(mark => mark.plain(dpi))
+  arguments = "-r {rim} -p {pattern.name} {marks.map(mark => mark.option).join(" ")} --dpi {dpi}"
+  with_tool(() => {
+    expect hollow(arguments, pages.flat_map(page => page.pbm()))
+      == model_outcome(pages, rim, pattern, marks)
+  })
+}
+
 // Each byte of `rows` is a row of a page that's 8 dots wide.
 fn narrow_page(rows: Str) -> Text { "P4\n8 {rows.size}\n{rows}" }
 

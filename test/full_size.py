@@ -97,12 +97,59 @@ def check_job_from_file():
         assert run.stderr == 'hollow: "standard output": the disk is full\n', run.stderr
 
 
-def check_long_roll():
+def with_marks(rows, light, width, rectangles):
+    """Puts back what the rows had inside each (left, top, right, bottom)."""
+    output = list(light)
+    for left, top, right, bottom in rectangles:
+        marked = int("".join("01"[left <= x < right] for x in range(width)), 2)
+        for y in range(top, min(bottom, len(rows))):
+            output[y] |= rows[y] & marked
+    return output
+
+
+def check_marked_job():
+    """The pages and the report are the same from a file or a pipe, on one core or several."""
+    marks = "--keep-pages 10- --keep 1-/3:119,13,78,53mm --keep 2001,999,2147483647,3003"
+    marks += " --keep 3-5:4960,0,1,1 --keep-pages 2,8-9/2 --keep 5:4959,7015,1,1 --dpi 600"
+    width, height = 4960, 7016
+    rows = draw(width, height, random.Random(3))
+    light = hollowed(rows, width, 10, "quarter")
+
+    outputs, counts = [], []
+    for number in range(1, 10):
+        rectangles = [(2001, 999, width, 4002)]
+        rectangles += [(2811, 307, 4654, 1560)] if number in [1, 4, 7] else []
+        rectangles += [(0, 0, width, height)] if number in [2, 8] else []
+        output = with_marks(rows, light, width, rectangles)
+        outputs.append(pbm(output, width))
+        left = black_dots(output)
+        counts.append((black_dots(rows) - left, black_dots(rows), left - black_dots(light)))
+    assert len(set(counts)) == 3, "a mark has nothing to spare"
+
+    def describe(saved, black, spared):
+        percent = 1000 * saved // black / 10
+        return f"saved {saved:,} of {black:,} black dots ({percent}%), spared {spared:,}"
+
+    report = [f"page {index + 1}: {describe(*page)}" for index, page in enumerate(counts)] + [
+        "warning: --keep-pages 10- is on no page",
+        "warning: --keep 3-5:4960,0,1,1 is on no page",
+        f"total for 9 pages: {describe(*map(sum, zip(*counts)))}",
+    ]
+    pathlib.Path("job.pbm").write_bytes(pbm(rows, width) * 9)
+    for start in ["< job.pbm STET_CORES=4", "< job.pbm STET_CORES=1", "cat job.pbm |"]:
+        command = f'{start} "$PROGRAM" {marks} > out.pbm'
+        run = subprocess.run(command, shell=True, capture_output=True, text=True, check=True)
+        assert pathlib.Path("out.pbm").read_bytes() == b"".join(outputs), f"wrong dots: {command}"
+        assert run.stderr.splitlines() == report, run.stderr
+
+
+def check_long_roll(marks, marked_columns):
     """Pipes in a solid page of 1 GB, which has more dots than 32 bits can count."""
     width, height = 8000, 1_000_000
     header = b"P4\n%d %d\n" % (width, height)
     pipe = subprocess.PIPE
-    process = subprocess.Popen([PROGRAM, "-p", "blank"], stdin=pipe, stdout=pipe, stderr=pipe)
+    command = [PROGRAM, "-p", "blank", *marks]
+    process = subprocess.Popen(command, stdin=pipe, stdout=pipe, stderr=pipe)
 
     def feed():
         process.stdin.write(header)
@@ -127,7 +174,9 @@ def check_long_roll():
 
     extra, report = process.communicate()
     assert process.returncode == 0 and extra == b""
-    assert f"saved {(width - 20) * (height - 20):,} of {width * height:,}" in report.decode()
+    saved, spared = (width - 20 - marked_columns) * (height - 20), marked_columns * (height - 20)
+    assert f"saved {saved:,} of {width * height:,}" in report.decode()
+    assert not marks or report.decode().endswith(f", spared {spared:,}\n"), report
 
 
 check_page(4960, 7016, 10, "quarter")  # A4 at 600 dots per inch
@@ -136,4 +185,6 @@ check_page(14031, 19843, 20, "eighth")  # A3 at 1,200
 check_page(2049, 1500, 70, "blank")  # A rim that's wider than a word
 check_page(6001, 4000, 300, "quarter")  # A window that outgrows the input's buffer
 check_job_from_file()
-check_long_roll()
+check_marked_job()
+check_long_roll([], 0)
+check_long_roll(["--keep", "1-2147483647:101,0,5000,2147483647"], 5000)

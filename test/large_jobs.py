@@ -135,3 +135,6 @@ if os.path.exists("/proc/self/status"):
     check_memory('"$PROGRAM" job.pbm > >(cat > /dev/null)', 200)
     check_memory('"$PROGRAM" < <(cat job.pbm) > /dev/null', 200)
     check_memory('"$PROGRAM" job.pbm --out out.pbm', 40)
+
+    MARKS = "--keep 1-/3:9,9,2147483647,2147483647 --keep-pages 2-2147483647/2,2147483647"
+    check_memory(f'"$PROGRAM" {MARKS} job.pbm > /dev/null', 600, is_shared=True)
