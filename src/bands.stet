@@ -151,6 +151,7 @@ fn print_band(file: io.File, original: io.Stat, band: Band, style: JobStyle, edi
               printed[heading.size..],
               tally.black,
               tally.removed,
+              tally.spared,
             )
         }
     }

@@ -156,6 +156,7 @@ fn filter_page(
         written[header.text().size..],
         result.black,
         result.removed,
+        result.spared,
       )
   }
 

@@ -1,10 +1,8 @@
 // The options that mark what has to stay solid.
 
-must not panic
-
 import cli
 import ./marks { Count, Mark, PageRange }
-import ./mask { Area }
+import ./mask { Area, whole_page }
 
 // They're read as one list, which keeps the order that they were given in.
 pub type Keep =
@@ -31,10 +29,10 @@ pub type Rectangle {
   is_in_mm: Bool,
 }
 
-const whole_page = Area { left: 0, top: 0, right: 1 << 31, bottom: 1 << 31 }
-
 // Returns none if it's in millimetres, and there's no `dpi`.
 pub fn Keep.to_mark(self, dpi: Dpi?) -> Mark? {
+  claim never panics
+
   match self {
     :keep(rectangle) => Mark {
       option: "--keep {rectangle}",
@@ -72,7 +70,11 @@ pub Pages is Shown {
 pub Pages is FromText {
   misfit = "must be like 1,3-5,8-/2, with numbers from 1 to 2,147,483,647 and no backward range"
 
-  fn read(text: Str) -> Pages? { Pages { typed: text, ranges: try parse_pages(text) } }
+  fn read(text: Str) -> Pages? {
+    claim never panics
+
+    Pages { typed: text, ranges: try parse_pages(text) }
+  }
 }
 
 pub Rectangle is Shown {
@@ -84,6 +86,8 @@ pub Rectangle is FromText {
     + "no page, step, width or height of 0, and no backward range"
 
   fn read(text: Str) -> Rectangle? {
+    claim never panics
+
     (pages, sides) = match text.cut(':') {
       (before, some(after)) => (before, after)
       (_, none) => ("1-", text)

@@ -1,8 +1,14 @@
 // The areas of a page that have to stay solid, as a row of dots at a time.
 
+import ./dots { has_dot }
+import ./rules { is_marked }
+
 // The dots from `left` up to `right`, in the rows from `top` up to `bottom`. Any of them may be off
 // the page.
 pub data Area { left: Size, top: Size, right: Size, bottom: Size }
+
+// This covers a page of any size.
+pub const whole_page = Area { left: 0, top: 0, right: 1 << 31, bottom: 1 << 31 }
 
 // It keeps one row, which is only drawn again where an area begins or ends.
 pub type Mask {
@@ -14,16 +20,34 @@ pub type Mask {
   top: Size = 0,
   bottom: Size = 0,
 }
+  claim @row.size == 0 or @row.size == @row_size
+  claim every y in @top..@bottom { is_drawn(@row, @row_size, @areas, y) }
 
-pub fn Mask.new(take areas: List<Area>, row_size: Size) -> Mask { Mask { areas, row_size } }
+pub spec fn is_drawn(row: [u8], size: Int, areas: [Area], y: Int) -> Bool {
+  every x in 0..8 * size { has_dot(row, x) == is_marked(areas, x, y) }
+}
+
+pub fn Mask.new(take areas: List<Area>, row_size: Size) -> Mask {
+  claim result.areas == areas and result.row_size == row_size
+
+  Mask { areas, row_size }
+}
 
 // Makes `row` the page's row `y`.
 pub fn Mask.move_to(edit self, y: Size) {
+  require y < whole_page.bottom
+
+  claim is_drawn(@row, @row_size, @areas, y)
+  claim @areas == old @areas and @row_size == old @row_size
+
   if @top <= y < @bottom { return }
 
   @row.clear()
-  (@top, @bottom) = (y, 1 << 31)
-  for area in @areas {
+  (@top, @bottom) = (y, whole_page.bottom)
+  for at, area in @areas {
+    invariant y < @bottom and (@row.size == 0 or @row.size == @row_size)
+    invariant every below in y..@bottom { is_drawn(@row, @row_size, @areas[..at], below) }
+
     if y < area.top {
       @bottom = min(@bottom, area.top)
     } else if y < area.bottom {
@@ -37,6 +61,10 @@ pub fn Mask.move_to(edit self, y: Size) {
 // Sets the dots from `left` up to `right`.
 fn set_dots(edit row: [u8], left: Size, right: Size) {
   require right <= 8 * row.size
+
+  claim every x in 0..8 * row.size {
+    has_dot(row, x) == (has_dot(old row, x) or left <= x < right)
+  }
 
   if left >= right { return }
 

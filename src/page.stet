@@ -3,13 +3,17 @@
 part proofs/page
 
 import ./dots {
-  black_dots, black_in_rows, has_center, has_dot, is_black, page_of, row_size_of, rows_of,
+  black_dots, black_in_rows, byte_has_dot, has_center, has_dot, is_black, page_of, row_size_of,
+  rows_of,
 }
 import ./interior { Finder, square_side }
-import ./mask { Area, Mask }
+import ./mask { Area, Mask, is_drawn }
 import ./packing
-import ./pattern { Pattern, count_black, lighten, lighten_unmarked }
-import ./rules { Sheet, is_deep, is_hollowed, is_hollowed_row, is_in_pattern }
+import ./pattern { Pattern, count_black, lighten, lighten_unmarked, spared_dots }
+import ./rules {
+  Sheet, is_deep, is_hollowed, is_hollowed_row, is_in_pattern, is_marked, is_spared, spared_in_row,
+  spared_in_rows,
+}
 import ./units { Dots }
 
 // What to do to one page. The dots in `areas` are marked, and stay as they are.
@@ -57,6 +61,7 @@ pub type Filter {
 }
   claim if @finder is some(finder) { finder.rim() == @style.rim }
   claim (@finder is none) == (2 * @style.rim + 1 > min(@width, @height))
+  claim @mask.areas == @style.areas and @mask.row_size == row_size_of(@width)
   claim @finished <= @end <= @height
   claim @first_row <= @first_held() <= @taken <= @input_end()
   claim @finished < @end or @taken == @input_end()
@@ -167,6 +172,7 @@ fn Filter.advance(edit self, edit bytes: [u8]) -> Step {
         bytes[result.from..result.to],
         @tally.black - old @tally.black,
         @tally.removed - old @tally.removed,
+        @tally.spared - old @tally.spared,
       )
     }
   }
@@ -213,6 +219,11 @@ fn Filter.advance(edit self, edit bytes: [u8]) -> Step {
 
   @tally.black += count_black(rows[from..to])
   @hollow(edit rows, top)
+  prove every y in finished..taken { spared_in_row(@page, y, @style) == 0 } by {
+    bottom_is_kept(@page, y, @style)
+  }
+
+  prove @tally.spared - old @tally.spared == spared_in_rows(@page, @finished, finished, @style)
   proof slice_is_tallied(cleared, rows, size, taken - top, @finished - top, finished - top)
   prove every sheet: Sheet {
     if @has_read(sheet) {
@@ -223,6 +234,7 @@ fn Filter.advance(edit self, edit bytes: [u8]) -> Step {
         rows[from..to],
         @tally.black - old @tally.black,
         @tally.removed - old @tally.removed,
+        @tally.spared - old @tally.spared,
       )
     }
   } by {
@@ -261,16 +273,20 @@ fn Filter.hollow(edit self, edit rows: [u8], top: Size) {
 
   claim @tally.black == old @tally.black
   claim @tally.removed - old @tally.removed == black_in_rows(source) - black_in_rows(@rows_in(rows))
+  claim @tally.spared - old @tally.spared == spared_in_rows(@page, @finished, @taken, @style)
 
   (rim, size) = (@style.rim, @row_size())
   prove size == row_size_of(@width)
   proof if @finder is none {
     prove every y in @finished..@taken { is_hollowed_row(source[y - top], @page, y, @style) }
+    prove every y in @finished..@taken { spared_in_row(@page, y, @style) == 0 } by {
+      small_page_is_kept(@page, @width, y, @style)
+    }
   }
 
   edit finder = @finder else return
   prove every y in @finished..min(@searched, @taken) {
-    is_hollowed_row(source[y - top], @page, y, @style)
+    is_hollowed_row(source[y - top], @page, y, @style) and spared_in_row(@page, y, @style) == 0
   } by {
     ruled_out_is_kept(@page, y, @style, size)
   }
@@ -291,6 +307,9 @@ fn Filter.hollow(edit self, edit rows: [u8], top: Size) {
     }
 
     invariant @tally.removed - old @tally.removed == black_in_rows(source) - black_in_rows(now)
+    invariant @tally.spared - old @tally.spared
+      == spared_in_rows(@page, @finished, min(@searched, @taken), @style)
+    invariant @mask.areas == @style.areas and @mask.row_size == size
 
     y = @searched
     at = y - top
@@ -307,6 +326,10 @@ fn Filter.hollow(edit self, edit rows: [u8], top: Size) {
       if not finder.could_share_square(rows.chunk(at, size), middle, bottom) {
         prove every near in y..y + rim + 1 { is_ruled_out(@page, near, rim, size) } by {
           three_rows_rule_out(@page, y, near, rim, size)
+        }
+
+        prove every near in y..y + rim + 1 { spared_in_row(@page, near, @style) == 0 } by {
+          ruled_out_is_kept(@page, near, @style, size)
         }
 
         @searched += rim + 1
@@ -344,6 +367,7 @@ fn Filter.hollow(edit self, edit rows: [u8], top: Size) {
       proof lightened_is_hollowed(
         rows[at * size..(at + 1) * size],
         finder.interior(),
+        @mask.row,
         kept,
         @page,
         y,
@@ -351,11 +375,13 @@ fn Filter.hollow(edit self, edit rows: [u8], top: Size) {
       )
     }
 
+    proof if not has_interior { shallow_is_kept(@page, y, @style) }
     @searched += 1
   }
 
   prove every y in @searched..@taken {
     is_hollowed_row(rows_of(rows, size)[y - top], @page, y, @style)
+      and spared_in_row(@page, y, @style) == 0
   } by {
     bottom_is_kept(@page, y, @style)
   }
@@ -363,6 +389,11 @@ fn Filter.hollow(edit self, edit rows: [u8], top: Size) {
 
 // `marked` is empty if no area crosses the row, and then marks cost nothing.
 fn hollow_row(edit row: [u8], interior: [u8], marked: [u8], kept: u8) -> Tally {
+  claim is_lightened(row, old row, interior, marked, kept)
+  claim result.black == 0 and result.removed == black_dots(old row) - black_dots(row)
+  claim result.spared
+    == if marked.is_empty() { 0 } else { black_dots(spared_dots(old row, interior, marked, kept)) }
+
   if marked.is_empty() { return Tally { removed: lighten(edit row, interior, kept) } }
 
   (removed, spared) = lighten_unmarked(edit row, interior, marked, kept)

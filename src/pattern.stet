@@ -50,9 +50,15 @@ pub simd fn lighten(edit row: [u8], interior: [u8], kept: u8) -> Int {
 pub simd fn lighten_unmarked(edit row: [u8], interior: [u8], marked: [u8], kept: u8) -> (Int, Int) {
   require interior.size == row.size, marked.size == row.size
 
+  claim every i in 0..row.size { row[i] == (old row)[i] & (~interior[i] | marked[i] | kept) }
+  claim result.0 == black_dots(old row) - black_dots(row)
+  claim result.1 == black_dots(spared_dots(old row, interior, marked, kept))
+
   simd512.enable()
   var removed = 0, spared = 0
   for i in 0..row.size {
+    invariant spared == black_dots(spared_dots(old row, interior, marked, kept)[..i])
+
     unwanted = row[i] & interior[i] & ~kept
     dropped = unwanted & ~marked[i]
     row[i] ^= dropped
@@ -61,6 +67,12 @@ pub simd fn lighten_unmarked(edit row: [u8], interior: [u8], marked: [u8], kept:
   }
 
   (removed, spared)
+}
+
+pub spec fn spared_dots(row: [u8], interior: [u8], marked: [u8], kept: u8) -> [u8] {
+  require interior.size == row.size, marked.size == row.size
+
+  range_list(0, row.size).map(i => row[i] & interior[i] & marked[i] & ~kept)
 }
 
 pub simd fn count_black(row: [u8]) -> Int {

@@ -3,6 +3,7 @@
 part proofs/rules
 
 import ./dots { black_dots, black_in_rows, has_dot, is_black, page_of, row_size_of, rows_of }
+import ./mask { Area }
 import ./page { Style }
 import ./pattern { Pattern }
 
@@ -22,11 +23,15 @@ pub spec fn is_in_pattern(pattern: Pattern, x: Int, y: Int) -> Bool {
   }
 }
 
+pub spec fn is_marked(areas: [Area], x: Int, y: Int) -> Bool {
+  any area in areas { area.left <= x < area.right and area.top <= y < area.bottom }
+}
+
 // Whether `row` is what the page's row `y` becomes.
 pub spec fn is_hollowed_row(row: [u8], page: [List<u8>], y: Int, style: Style) -> Bool {
   0 <= y < page.size and row.size == page[y].size and every x in 0..8 * row.size {
     has_dot(row, x)
-      == if is_deep(page, x, y, style.rim) {
+      == if is_deep(page, x, y, style.rim) and not is_marked(style.areas, x, y) {
         is_in_pattern(style.pattern, x, y)
       } else {
         is_black(page, x, y)
@@ -39,6 +44,27 @@ pub spec fn is_hollowed(rows: [List<u8>], page: [List<u8>], top: Int, style: Sty
   every k in 0..rows.size { is_hollowed_row(rows[k], page, top + k, style) }
 }
 
+// Whether a dot would have been removed, but for the marks.
+pub spec fn is_spared(page: [List<u8>], x: Int, y: Int, style: Style) -> Bool {
+  is_marked(style.areas, x, y)
+    and is_deep(page, x, y, style.rim)
+    and not is_in_pattern(style.pattern, x, y)
+}
+
+pub spec fn spared_in_row(page: [List<u8>], y: Int, style: Style) -> Int {
+  opaque
+
+  if 0 <= y < page.size {
+    range_list(0, 8 * page[y].size).count(x => is_spared(page, x, y, style))
+  } else {
+    0
+  }
+}
+
+pub spec fn spared_in_rows(page: [List<u8>], top: Int, bottom: Int, style: Style) -> Int {
+  range_list(top, bottom).sum(y => spared_in_row(page, y, style))
+}
+
 // A page as it is in the input, after its header.
 pub spec data Sheet { width: Int, height: Int, bytes: List<u8> }
 
@@ -47,7 +73,8 @@ pub spec fn Sheet.is_whole(self) -> Bool {
 }
 
 // Whether `output` is what the sheet's rows from `top` up to `bottom` become, `black` is how many
-// black dots they had, and `removed` is how many fewer they have now.
+// black dots they had, `removed` is how many fewer they have now, and `spared` is how many the
+// marks have kept.
 pub spec fn Sheet.yields(
   self,
   top: Int,
@@ -56,6 +83,7 @@ pub spec fn Sheet.yields(
   output: [u8],
   black: Int,
   removed: Int,
+  spared: Int,
 ) -> Bool {
   opaque
 
@@ -65,6 +93,7 @@ pub spec fn Sheet.yields(
     and is_hollowed(rows_of(output, row_size_of(@width)), page, top, style)
     and black == black_in_rows(page[top..bottom])
     and removed == black - black_dots(output)
+    and spared == spared_in_rows(page, top, bottom, style)
 }
 
 // A page may be filtered in parts, whose bytes are joined and whose tallies are added.
@@ -77,13 +106,15 @@ pub proof fn parts_add_up(
   upper: [u8],
   upper_black: Int,
   upper_removed: Int,
+  upper_spared: Int,
   lower: [u8],
   lower_black: Int,
   lower_removed: Int,
+  lower_spared: Int,
 ) {
   require sheet.is_whole()
-  require sheet.yields(top, middle, style, upper, upper_black, upper_removed)
-  require sheet.yields(middle, bottom, style, lower, lower_black, lower_removed)
+  require sheet.yields(top, middle, style, upper, upper_black, upper_removed, upper_spared)
+  require sheet.yields(middle, bottom, style, lower, lower_black, lower_removed, lower_spared)
 
   claim sheet.yields(
     top,
@@ -92,6 +123,7 @@ pub proof fn parts_add_up(
     upper + lower,
     upper_black + lower_black,
     upper_removed + lower_removed,
+    upper_spared + lower_spared,
   )
 
   dots.rows_of_join(upper, lower, row_size_of(sheet.width), middle - top, bottom - middle)
@@ -104,13 +136,21 @@ spec fn becomes(before: [List<u8>], after: [List<u8>], style: Style) -> Bool {
 }
 
 // So each of these promises holds for the bytes that a sheet yields, and for their tally.
-pub proof fn promises_apply(sheet: Sheet, style: Style, output: [u8], black: Int, removed: Int) {
-  require sheet.is_whole(), sheet.yields(0, sheet.height, style, output, black, removed)
+pub proof fn promises_apply(
+  sheet: Sheet,
+  style: Style,
+  output: [u8],
+  black: Int,
+  removed: Int,
+  spared: Int,
+) {
+  require sheet.is_whole(), sheet.yields(0, sheet.height, style, output, black, removed, spared)
 
   spec before = page_of(sheet.bytes, sheet.width)
   spec after = rows_of(output, row_size_of(sheet.width))
   claim becomes(before, after, style)
   claim black == black_in_rows(before) and removed == black - black_in_rows(after)
+  claim spared == spared_in_rows(before, 0, before.size, style)
 
   dots.rows_have_all_dots(output, row_size_of(sheet.width), sheet.height)
 }

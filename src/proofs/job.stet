@@ -11,6 +11,7 @@ spec fn has_yielded(filter: Filter, output: [u8]) -> Bool {
         output,
         filter.tally.black,
         filter.tally.removed,
+        filter.tally.spared,
       )
     }
   }
@@ -19,12 +20,13 @@ spec fn has_yielded(filter: Filter, output: [u8]) -> Bool {
 proof fn one_more_push(was: Filter, now: Filter, above: [u8], rows: [u8]) {
   spec black = now.tally.black - was.tally.black
   spec removed = now.tally.removed - was.tally.removed
+  spec spared = now.tally.spared - was.tally.spared
 
   require (now.width, now.height, now.style) == (was.width, was.height, was.style)
   require now.first_row == was.first_row, was.input.is_prefix_of(now.input), has_yielded(was, above)
   require every sheet: Sheet {
     if now.has_read(sheet) {
-      sheet.yields(was.finished, now.finished, now.style, rows, black, removed)
+      sheet.yields(was.finished, now.finished, now.style, rows, black, removed, spared)
     }
   }
 
@@ -32,7 +34,15 @@ proof fn one_more_push(was: Filter, now: Filter, above: [u8], rows: [u8]) {
 
   prove every sheet: Sheet {
     if now.has_read(sheet) {
-      sheet.yields(0, now.finished, now.style, above + rows, now.tally.black, now.tally.removed)
+      sheet.yields(
+        0,
+        now.finished,
+        now.style,
+        above + rows,
+        now.tally.black,
+        now.tally.removed,
+        now.tally.spared,
+      )
     }
   } by {
     rules.parts_add_up(
@@ -44,9 +54,11 @@ proof fn one_more_push(was: Filter, now: Filter, above: [u8], rows: [u8]) {
       above,
       was.tally.black,
       was.tally.removed,
+      was.tally.spared,
       rows,
       black,
       removed,
+      spared,
     )
   }
 }

@@ -82,13 +82,31 @@ proof fn three_rows_rule_out(page: [List<u8>], top: Int, y: Int, rim: Int, size:
 proof fn ruled_out_is_kept(page: [List<u8>], y: Int, style: Style, size: Int) {
   require 0 <= y < page.size, page[y].size == size, is_ruled_out(page, y, style.rim, size)
 
-  claim is_hollowed_row(page[y], page, y, style)
+  claim is_hollowed_row(page[y], page, y, style) and spared_in_row(page, y, style) == 0
+
+  shallow_is_kept(page, y, style)
 }
 
 proof fn bottom_is_kept(page: [List<u8>], y: Int, style: Style) {
   require 0 <= y < page.size <= y + style.rim
 
-  claim is_hollowed_row(page[y], page, y, style)
+  claim is_hollowed_row(page[y], page, y, style) and spared_in_row(page, y, style) == 0
+
+  shallow_is_kept(page, y, style)
+}
+
+proof fn small_page_is_kept(page: [List<u8>], width: Int, y: Int, style: Style) {
+  require 0 <= y < page.size, fits_width(page, width), 2 * style.rim + 1 > min(width, page.size)
+
+  claim is_hollowed_row(page[y], page, y, style) and spared_in_row(page, y, style) == 0
+
+  shallow_is_kept(page, y, style)
+}
+
+proof fn shallow_is_kept(page: [List<u8>], y: Int, style: Style) {
+  require 0 <= y < page.size, every x in 0..8 * page[y].size { not is_deep(page, x, y, style.rim) }
+
+  claim is_hollowed_row(page[y], page, y, style) and spared_in_row(page, y, style) == 0
 }
 
 proof fn small_page_has_no_depth(page: [List<u8>], width: Int, x: Int, y: Int, rim: Int) {
@@ -104,34 +122,52 @@ proof fn deep_alike(a: [List<u8>], a_y: Int, b: [List<u8>], b_y: Int, x: Int, ri
   claim is_deep(a, x, a_y, rim) == is_deep(b, x, b_y, rim)
 }
 
+spec fn is_lightened(row: [u8], was: [u8], interior: [u8], marked: [u8], kept: u8) -> Bool {
+  row.size == was.size
+    and interior.size == was.size
+    and (marked.size == 0 or marked.size == was.size)
+    and every i in 0..row.size {
+      row[i] == was[i] & (~interior[i] | (marked.get(i) else 0) | kept)
+    }
+}
+
 proof fn lightened_is_hollowed(
   row: [u8],
   interior: [u8],
+  marked: [u8],
   kept: u8,
   page: [List<u8>],
   y: Int,
   style: Style,
 ) {
-  require 0 <= y < page.size, row.size == page[y].size, interior.size == row.size
-  require every x in 0..8 {
-    dots.byte_has_dot(kept, x) == is_in_pattern(style.pattern, x, y)
-  }
+  require 0 <= y < page.size, is_lightened(row, page[y], interior, marked, kept)
+  require every x in 0..8 { byte_has_dot(kept, x) == is_in_pattern(style.pattern, x, y) }
 
   require every x in 0..8 * row.size { has_dot(interior, x) == is_deep(page, x, y, style.rim) }
-  require every i in 0..row.size { row[i] & ~interior[i] == page[y][i] & ~interior[i] }
-  require every i in 0..row.size { row[i] & interior[i] == page[y][i] & interior[i] & kept }
+  require is_drawn(marked, row.size, style.areas, y)
 
   claim is_hollowed_row(row, page, y, style)
+  claim spared_in_row(page, y, style)
+    == if marked.size == 0 { 0 } else { black_dots(spared_dots(page[y], interior, marked, kept)) }
 
   prove every x in 0..8 * row.size {
     has_dot(row, x)
-      == if is_deep(page, x, y, style.rim) {
+      == if is_deep(page, x, y, style.rim) and not is_marked(style.areas, x, y) {
         is_in_pattern(style.pattern, x, y)
       } else {
         is_black(page, x, y)
       }
   } by {
     prove is_in_pattern(style.pattern, x, y) == is_in_pattern(style.pattern, x % 8, y)
+  }
+
+  if marked.size > 0 {
+    spared = spared_dots(page[y], interior, marked, kept)
+    prove every x in 0..8 * row.size { has_dot(spared, x) == is_spared(page, x, y, style) } by {
+      prove is_in_pattern(style.pattern, x, y) == is_in_pattern(style.pattern, x % 8, y)
+    }
+
+    rules.bits_are_dots(spared, spared.size)
   }
 }
 
@@ -208,7 +244,8 @@ proof fn rows_are_final(filter: Filter, sheet: Sheet, bottom: Int, output: [u8])
   require is_hollowed(rows_of(output, size), filter.page, top, filter.style)
 
   spec black = black_in_rows(filter.page[top..bottom])
-  claim sheet.yields(top, bottom, filter.style, output, black, black - black_dots(output))
+  spec spared = spared_in_rows(filter.page, top, bottom, filter.style)
+  claim sheet.yields(top, bottom, filter.style, output, black, black - black_dots(output), spared)
 
   (width, rim) = (filter.width, filter.style.rim)
   whole = page_of(sheet.bytes, width)
@@ -218,6 +255,7 @@ proof fn rows_are_final(filter: Filter, sheet: Sheet, bottom: Int, output: [u8])
   prove whole[filter.first_row..filter.taken] == filter.page[filter.first_row..]
   prove every y in top..bottom {
     is_hollowed_row(rows_of(output, size)[y - top], whole, y, filter.style)
+      and spared_in_row(whole, y, filter.style) == spared_in_row(filter.page, y, filter.style)
   } by {
     prove every x in 0..8 * size {
       is_deep(whole, x, y, rim) == is_deep(filter.page, x, y, rim)

@@ -1,7 +1,7 @@
 part of rules
 
 // Counting a row's set bits counts its black dots.
-proof fn bits_are_dots(row: [u8], size: Int) {
+pub proof fn bits_are_dots(row: [u8], size: Int) {
   require 0 <= size <= row.size
   decreases size
 
