@@ -48,6 +48,8 @@ pub fn Keep.to_mark(self, dpi: Dpi?) -> Mark? {
 }
 
 fn Rectangle.area(self, dpi: Dpi?) -> Area? {
+  claim (result is none) == (@is_in_mm and dpi is none)
+
   if not @is_in_mm {
     return Area { left: @left, top: @top, right: @left + @width, bottom: @top + @height }
   }
@@ -60,6 +62,12 @@ fn Rectangle.area(self, dpi: Dpi?) -> Area? {
 // Where the dots begin and end that are even partly inside a stretch of millimetres. Ten inches
 // are exactly 254 mm.
 fn dots_touched(start: Number, length: Count, dpi: Dpi) -> (Size, Size) {
+  // Dot `at` reaches from `at / dpi` to `(at + 1) / dpi` inches.
+  claim every at: Int {
+    (result.0 <= at < result.1)
+      == (254 * (at + 1) > 10 * dpi * start and 254 * at < 10 * dpi * (start + length))
+  }
+
   (start * 10 * dpi / 254, ((start + length) * 10 * dpi).ceil_div(254))
 }
 

@@ -36,6 +36,12 @@ Options is cli.Cli {
 }
 
 fn Options.style(self) -> JobStyle {
+  // No mark is dropped, and they keep their order.
+  claim if succeeds {
+    result.marks.size == @keeps.size
+      and every at, keep in @keeps { keep.to_mark(@dpi) == result.marks[at] }
+  }
+
   var marks = List<Mark>()
   for keep in @keeps {
     mark = keep.to_mark(@dpi) else fail cli.invalid("hollow", "--dpi is needed for a --keep in mm")
@@ -48,13 +54,22 @@ fn Options.style(self) -> JobStyle {
 fn run(options: Options) {
   claim before job.filter_pages(_, style, sharing, _) {
     (style.rim, style.pattern) == (options.rim, options.pattern)
+      and last Options.style returned style
       and if sharing is some(plan) { plan.style == style }
   }
 
   // The total is the job's own, and only comes once the job and its output have both succeeded.
-  claim before report.total_line(pages, tally, _) {
+  claim before report.total_line(pages, tally, has_marks) {
     last job.filter_pages returned totals
       and (pages, tally) == (totals.pages, totals.tally)
+      and has_marks == not options.keeps.is_empty()
+      and io.save_or_print returned _
+  }
+
+  // So do the warnings, which are of the marks that the job left unused.
+  claim before report.warning_line(mark) {
+    last job.filter_pages returned totals
+      and totals.unused.has(mark)
       and io.save_or_print returned _
   }
 

@@ -221,6 +221,60 @@ pub proof fn the_saving_is_exact(before: [List<u8>], after: [List<u8>], style: S
   }
 }
 
+pub proof fn a_marked_dot_never_changes(
+  before: [List<u8>],
+  after: [List<u8>],
+  style: Style,
+  area: Area,
+  x: Int,
+  y: Int,
+) {
+  require becomes(before, after, style), style.areas.has(area)
+  require area.left <= x < area.right, area.top <= y < area.bottom
+
+  claim is_black(after, x, y) == is_black(before, x, y)
+}
+
+// `plain` is what the page becomes with no marks.
+pub proof fn marks_change_no_other_dot(
+  before: [List<u8>],
+  after: [List<u8>],
+  plain: [List<u8>],
+  style: Style,
+  x: Int,
+  y: Int,
+) {
+  require becomes(before, after, style), becomes(before, plain, Style { ..style, areas: [] })
+  require every area in style.areas {
+    x < area.left or x >= area.right or y < area.top or y >= area.bottom
+  }
+
+  claim is_black(after, x, y) == is_black(plain, x, y)
+}
+
+pub proof fn saved_and_spared_make_the_plain_saving(
+  before: [List<u8>],
+  after: [List<u8>],
+  plain: [List<u8>],
+  style: Style,
+) {
+  require becomes(before, after, style), becomes(before, plain, Style { ..style, areas: [] })
+
+  spec saved = black_in_rows(before) - black_in_rows(after)
+  claim saved + spared_in_rows(before, 0, before.size, style)
+    == black_in_rows(before) - black_in_rows(plain)
+
+  prove every y in 0..before.size {
+    spared_in_row(before, y, style) == black_dots(after[y]) - black_dots(plain[y])
+  } by {
+    prove every x in 0..8 * before[y].size {
+      is_spared(before, x, y, style) == (has_dot(after[y], x) and not has_dot(plain[y], x))
+    }
+
+    fall_is_dots_removed(after[y], plain[y])
+  }
+}
+
 spec fn removed_dots(before: [u8], after: [u8]) -> Int {
   range_list(0, 8 * before.size).count(x => has_dot(before, x) and not has_dot(after, x))
 }
