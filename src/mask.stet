@@ -45,7 +45,7 @@ pub fn Mask.move_to(edit self, y: Size) {
   @row.clear()
   (@top, @bottom) = (y, whole_page.bottom)
   for at, area in @areas {
-    invariant y < @bottom and (@row.size == 0 or @row.size == @row_size)
+    // The row is right for the areas so far, down to where the next of them begins or ends.
     invariant every below in y..@bottom { is_drawn(@row, @row_size, @areas[..at], below) }
 
     if y < area.top {

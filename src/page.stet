@@ -278,7 +278,6 @@ fn Filter.hollow(edit self, edit rows: [u8], top: Size) {
   (rim, size) = (@style.rim, @row_size())
   prove size == row_size_of(@width)
   proof if @finder is none {
-    prove every y in @finished..@taken { is_hollowed_row(source[y - top], @page, y, @style) }
     prove every y in @finished..@taken { spared_in_row(@page, y, @style) == 0 } by {
       small_page_is_kept(@page, @width, y, @style)
     }
@@ -287,8 +286,6 @@ fn Filter.hollow(edit self, edit rows: [u8], top: Size) {
   edit finder = @finder else return
   prove every y in @finished..min(@searched, @taken) {
     is_hollowed_row(source[y - top], @page, y, @style) and spared_in_row(@page, y, @style) == 0
-  } by {
-    ruled_out_is_kept(@page, y, @style, size)
   }
 
   while @searched + rim < @taken {

@@ -91,8 +91,6 @@ proof fn bottom_is_kept(page: [List<u8>], y: Int, style: Style) {
   require 0 <= y < page.size <= y + style.rim
 
   claim is_hollowed_row(page[y], page, y, style) and spared_in_row(page, y, style) == 0
-
-  shallow_is_kept(page, y, style)
 }
 
 proof fn small_page_is_kept(page: [List<u8>], width: Int, y: Int, style: Style) {
