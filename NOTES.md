@@ -44,5 +44,6 @@
 - If the output's reader goes away, the program ends quietly with 141.
 - A mark's numbers are plain digits, with no sign or space, and may have leading zeros. The limit of
   2,147,483,647 is on each number as it's typed, and not on the dots that millimetres come to.
+- `--dpi` is read as `--rim` is, so it may have a plus sign, and if it's repeated only the last counts.
 - A mark is one use of `--keep` or `--keep-pages`. It gets no warning if it covers a dot on even one
   of its pages, and one that's given twice is warned of twice.
