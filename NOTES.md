@@ -1,8 +1,7 @@
 # Notes
 
 ## Open questions
-- **May a single page have a step, as in `5/2`?** It's refused. The ticket gives a step only to a
-  range, and `5/2` is likely a slip for `5-/2`, which would leave every later page unmarked.
+None.
 
 ## Rules that must always hold
 1. A white dot never turns black.
@@ -11,11 +10,14 @@
 4. The inside of a heavy area is replaced by the lighter pattern, except where it's marked.
 5. The reported saving is the exact number of dots removed.
 6. A job of any length goes through in the memory of a small window of rows, one for each core. That
-   doesn't grow with a mark's height or range of pages.
+   doesn't grow with a mark's height or range of pages, or with the white at the top of a page.
 7. A damaged or incomplete job is never passed off as finished.
 8. The pages are never written to the file that they're read from.
 9. A marked dot never changes, and marks never change how any other dot comes out.
 10. Saved plus spared is what the job would save with no marks.
+11. A page with even one black dot is never left out. It comes out in its turn, exactly as it would
+    without `--skip-blank`.
+12. The report says exactly which pages were left out, and how many.
 
 ## Other rules
 - Plain-text PBM (P1) isn't packed, and is refused.
@@ -44,6 +46,12 @@
 - If the output's reader goes away, the program ends quietly with 141.
 - A mark's numbers are plain digits, with no sign or space, and may have leading zeros. The limit of
   2,147,483,647 is on each number as it's typed, and not on the dots that millimetres come to.
+- A step on a single page, as in `5/2`, is refused.
 - `--dpi` is read as `--rim` is, so it may have a plus sign, and if it's repeated only the last counts.
 - A mark is one use of `--keep` or `--keep-pages`. It gets no warning if it covers a dot on even one
   of its pages, and one that's given twice is warned of twice.
+- With `--skip-blank`, nothing of a page that may be left out is written until the row with its first
+  black dot is finished. From there on, its rows come out as they go in.
+- A page that's cut short fails the job even if it's white so far, and isn't reported as left out. If
+  it could still have been left out, none of it is written. Otherwise as much is written as without
+  `--skip-blank`.
