@@ -38,11 +38,13 @@ pub fn Keep.to_mark(self, dpi: Dpi?) -> Mark? {
       option: "--keep {rectangle}",
       pages: rectangle.ranges,
       area: try rectangle.area(dpi),
+      keeps_blank: false,
     }
     :keep_pages(pages) => Mark {
       option: "--keep-pages {pages}",
       pages: pages.ranges,
       area: whole_page,
+      keeps_blank: true,
     }
   }
 }

@@ -56,3 +56,15 @@ test dots_touched {
   25, 1, 1                              => (0, 2)
   2_147_483_647, 2_147_483_647, 100_000 => (8_454_660_027_559, 16_909_320_055_119)
 }
+
+test "a blank page is kept by --keep-pages, and not by a rectangle with the same area" {
+  rectangle = Rectangle.read("0,0,2097926333,2097926333mm") else panic("it's well formed")
+  pages = Pages.read("2-/2") else panic("it's well formed")
+  keeps: List<Keep> = [:keep(rectangle), :keep_pages(pages)]
+  given = keeps.filter_map(keep => keep.to_mark(26))
+  expect given[0].area == given[1].area
+
+  style = marks.JobStyle { rim: 1, pattern: :blank, marks: given, skips_blank: true }
+  expect [1, 2, 3, 4].filter(number => style.may_leave_out(number)) == [1, 3]
+  expect not marks.JobStyle { ..style, skips_blank: false }.may_leave_out(1)
+}

@@ -21,8 +21,12 @@ fn PageRange.has(self, number: Int) -> Bool {
   @first <= number <= (@last else number) and (number - @first) % @step == 0
 }
 
-// `option` is how the user gave it, such as "--keep-pages 3-".
-pub data Mark { option: Text, pages: List<PageRange>, area: Area }
+pub data Mark {
+  option: Text,  // How the user gave it, such as "--keep-pages 3-".
+  pages: List<PageRange>,
+  area: Area,
+  keeps_blank: Bool,  // Whether its pages are written even if they're blank.
+}
 
 fn Mark.names_page(self, number: Int) -> Bool { @pages.any(range => range.has(number)) }
 
@@ -41,9 +45,14 @@ pub fn Mark.is_on(self, number: Int, header: Header) -> Bool {
 }
 
 // What to do to a whole job.
-pub data JobStyle { rim: Dots, pattern: Pattern, marks: List<Mark> = [] }
+pub data JobStyle { rim: Dots, pattern: Pattern, marks: List<Mark> = [], skips_blank: Bool = false }
 
 pub fn JobStyle.has_marks(self) -> Bool { not @marks.is_empty() }
+
+// Whether this page is left out if it turns out to be blank.
+pub fn JobStyle.may_leave_out(self, number: Int) -> Bool {
+  @skips_blank and not @marks.any(mark => mark.keeps_blank and mark.names_page(number))
+}
 
 pub fn JobStyle.for_page(self, number: Int) -> Style {
   claim (result.rim, result.pattern) == (@rim, @pattern)
