@@ -7,6 +7,7 @@ import ./bands { Page, Plan }
 import ./dots { row_size_of }
 import ./input { Input }
 import ./marks { JobStyle, Mark }
+import ./output { PageWriter }
 import ./packing
 import ./page { Filter, Style, Tally }
 import ./pbm { Damage, Header, HeaderParser }
@@ -124,8 +125,8 @@ fn write_page(
       and last filter_page returned tally
   }
 
-  var written: ProofOnly<List<u8>> = proof_only([])
-  tally = filter_page(edit input, header, style.for_page(totals.pages + 1), write, edit written)
+  var writer = PageWriter(header)
+  tally = filter_page(edit input, header, style.for_page(totals.pages + 1), write, edit writer)
   totals.count_page(header)
   totals.tally.add(tally)
   io.print_error(report.page_line(totals.pages, tally, style.has_marks()))
@@ -136,9 +137,9 @@ fn filter_page(
   header: Header,
   style: Style,
   write: fn([u8]) fails io.Error,
-  edit written: ProofOnly<List<u8>>,
+  edit writer: PageWriter,
 ) -> Tally {
-  proved require written.is_empty()
+  proved require writer.header == header and writer.is_held and writer.rows.is_empty()
   claim if succeeds { Input.fill never failed }
 
   // It takes exactly one page's bytes from the input. It writes the header and what that page
@@ -148,12 +149,12 @@ fn filter_page(
     size = header.height * row_size_of(header.width)
     size <= stream.size
       and input.buffered() == stream[size..]
-      and written.starts_with(header.text())
+      and writer.written == header.text().bytes + writer.rows
       and Sheet { width: header.width, height: header.height, bytes: stream[..size] }.yields(
         0,
         header.height,
         style,
-        written[header.text().size..],
+        writer.rows,
         result.black,
         result.removed,
         result.spared,
@@ -164,35 +165,28 @@ fn filter_page(
   if not input.fill(packing.byte_count(header.width)) { fail Damage.cut_short }
   var filter = Filter(header.width, header.height, style)
 
-  pass_on(header.text(), write, edit written)
-  spec heading = written
+  writer.release(write)
   while not filter.is_done() {
     spec stream = (old input).buffered() + input.received[old input.received.size..]
 
     invariant filter.is_done() or filter.can_resume(input.buffered())
     invariant (filter.width, filter.height, filter.style, filter.end)
       == (header.width, header.height, style, header.height)
-    invariant filter.first_row == 0 and heading.is_prefix_of(written)
+    invariant filter.first_row == 0 and not writer.is_held
     invariant stream == filter.input + input.buffered()[filter.held_size()..]
     invariant if filter.is_done() {
       filter.input.size == header.height * row_size_of(header.width)
     }
 
-    invariant has_yielded(filter, written[heading.size..])
+    invariant has_yielded(filter, writer.rows)
 
     if not input.fill(filter.bytes_needed()) { fail Damage.cut_short }
     spec was = filter
-    spec above = written
-    used = filter.push(edit input.buffered(), rows => pass_on(rows, write, edit written))
-    proof one_more_push(was, filter, above[heading.size..], written[above.size..])
+    spec above = writer.rows
+    used = filter.push(edit input.buffered(), rows => writer.add(rows, write))
+    proof one_more_push(was, filter, above, writer.rows[above.size..])
     input.skip(used)
   }
 
   filter.tally
-}
-
-// A claim can't name the calls of `write`, so a page's bytes all go through here to be recorded.
-fn pass_on(bytes: [u8], write: fn([u8]) fails io.Error, edit written: ProofOnly<List<u8>>) {
-  write(bytes)
-  written = proof_only(written + bytes)
 }
