@@ -50,7 +50,7 @@ pub fn plan(style: JobStyle, file_size: Size) -> Plan? {
     chosen.style == style and chosen.cores * chosen.buffer_size <= 1024 * 1024
   }
 
-  if file_size < min_batch_bands * piece_size { return none }
+  if style.skips_blank or file_size < min_batch_bands * piece_size { return none }
 
   // A pipe takes far longer than the filter does, and longer still if cores take turns to fill it.
   // An output that can't be looked at may be one too.
@@ -160,7 +160,7 @@ fn print_band(file: io.File, original: io.Stat, band: Band, style: JobStyle, edi
   claim Turns.count.calls.size <= 1
 
   // A page's line has the sum of its bands' tallies, and only comes after the last of them.
-  claim before report.page_line(number, tally, has_marks) {
+  claim before report.page_line(number, _, tally, has_marks) {
     number == band.page.number
       and has_marks == style.has_marks()
       and band.bottom == band.page.header.height
@@ -188,7 +188,7 @@ fn print_band(file: io.File, original: io.Stat, band: Band, style: JobStyle, edi
 
   page_tally = Turns.count(band, filter.tally)
   if band.bottom == header.height {
-    io.print_error(report.page_line(page.number, page_tally, style.has_marks()))
+    io.print_error(report.page_line(page.number, false, page_tally, style.has_marks()))
   }
 
   Turns.end_turn()

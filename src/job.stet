@@ -18,6 +18,7 @@ pub data BadPage { number: Int, damage: Damage }
 
 pub data Totals {
   pages: Int = 0,
+  left_out: Int = 0,  // How many of those weren't written.
   tally: Tally = Tally {},
   unused: List<Mark> = [],  // The marks that are on none of those pages.
 }
@@ -118,24 +119,28 @@ fn write_page(
   write: fn([u8]) fails io.Error,
   edit totals: Totals,
 ) {
-  claim before filter_page(_, _, used, _, _) { used == style.for_page(old totals.pages + 1) }
-  claim before report.page_line(number, tally, has_marks) {
+  claim before filter_page(_, _, used, _, _, _) { used == style.for_page(old totals.pages + 1) }
+  claim before report.page_line(number, _, tally, has_marks) {
     number == old totals.pages + 1
       and has_marks == style.has_marks()
       and last filter_page returned tally
   }
 
+  page_style = style.for_page(totals.pages + 1)
+  may_leave_out = style.may_leave_out(totals.pages + 1)
   var writer = PageWriter(header)
-  tally = filter_page(edit input, header, style.for_page(totals.pages + 1), write, edit writer)
+  tally = filter_page(edit input, header, page_style, may_leave_out, write, edit writer)
   totals.count_page(header)
   totals.tally.add(tally)
-  io.print_error(report.page_line(totals.pages, tally, style.has_marks()))
+  if writer.is_held { totals.left_out += 1 }
+  io.print_error(report.page_line(totals.pages, writer.is_held, tally, style.has_marks()))
 }
 
 fn filter_page(
   edit input: Input,
   header: Header,
   style: Style,
+  may_leave_out: Bool,
   write: fn([u8]) fails io.Error,
   edit writer: PageWriter,
 ) -> Tally {
@@ -165,7 +170,7 @@ fn filter_page(
   if not input.fill(packing.byte_count(header.width)) { fail Damage.cut_short }
   var filter = Filter(header.width, header.height, style)
 
-  writer.release(write)
+  if not may_leave_out { writer.release(write) }
   while not filter.is_done() {
     spec stream = (old input).buffered() + input.received[old input.received.size..]
 
@@ -180,7 +185,13 @@ fn filter_page(
 
     invariant has_yielded(filter, writer.rows)
 
-    if not input.fill(filter.bytes_needed()) { fail Damage.cut_short }
+    if not input.fill(filter.bytes_needed()) {
+      // A black dot counts even in a row that will never be finished. The filter has cleared the
+      // spare bits of the whole rows, and a part of a row has none.
+      if not output.is_white(input.buffered()) { writer.release(write) }
+      fail Damage.cut_short
+    }
+
     spec was = filter
     spec above = writer.rows
     used = filter.push(edit input.buffered(), rows => writer.add(rows, write))

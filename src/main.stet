@@ -24,7 +24,8 @@ data Options {
   rim: Dots = 10,               // keep black dots that are this close to white
   pattern: Pattern = :quarter,  // how much ink stays inside
   keeps: List<Keep>,
-  dpi: Dpi?,  // the pages' dots per inch, which a --keep in mm needs
+  dpi: Dpi?,         // the pages' dots per inch, which a --keep in mm needs
+  skip_blank: Bool,  // leave out pages with no black dot, unless --keep-pages names them
 }
 
 Options is cli.Cli {
@@ -48,7 +49,7 @@ fn Options.style(self) -> JobStyle {
     marks.push(mark)
   }
 
-  JobStyle { rim: @rim, pattern: @pattern, marks }
+  JobStyle { rim: @rim, pattern: @pattern, marks, skips_blank: @skip_blank }
 }
 
 fn run(options: Options) {
@@ -59,9 +60,10 @@ fn run(options: Options) {
   }
 
   // The total is the job's own, and only comes once the job and its output have both succeeded.
-  claim before report.total_line(pages, tally, has_marks) {
+  claim before report.total_line(pages, left_out, tally, has_marks) {
     last job.filter_pages returned totals
       and (pages, tally) == (totals.pages, totals.tally)
+      and left_out == (if options.skip_blank { some(totals.left_out) } else { none })
       and has_marks == not options.keeps.is_empty()
       and io.save_or_print returned _
   }
@@ -96,7 +98,8 @@ fn run(options: Options) {
 
   // The total comes only once all the output has been written, so it marks a finished job.
   for mark in totals.unused { io.print_error(report.warning_line(mark)) }
-  io.print_error(report.total_line(totals.pages, totals.tally, style.has_marks()))
+  left_out = if style.skips_blank { some(totals.left_out) } else { none }
+  io.print_error(report.total_line(totals.pages, left_out, totals.tally, style.has_marks()))
 }
 
 // Whether writing to `out`, or to standard output if it's none, would change what's being read.

@@ -3,18 +3,21 @@
 import ./marks { Mark }
 import ./page { Tally }
 
-pub fn page_line(number: Int, tally: Tally, has_marks: Bool) -> Text {
+pub fn page_line(number: Int, is_left_out: Bool, tally: Tally, has_marks: Bool) -> Text {
   claim result.ends_with(describe(tally, has_marks))
 
-  "page {number}: {describe(tally, has_marks)}"
+  note = if is_left_out { " (left out)" } else { "" }
+  "page {number}{note}: {describe(tally, has_marks)}"
 }
 
 pub fn warning_line(unused: Mark) -> Text { "warning: {unused.option} is on no page" }
 
-pub fn total_line(pages: Int, tally: Tally, has_marks: Bool) -> Text {
+// `left_out` is none unless blank pages are being left out.
+pub fn total_line(pages: Int, left_out: Int?, tally: Tally, has_marks: Bool) -> Text {
   claim result.ends_with(describe(tally, has_marks))
 
-  "total for {pages.with_noun("page", "pages")}: {describe(tally, has_marks)}"
+  note = if left_out is some(count) { " ({count.with_commas()} left out)" } else { "" }
+  "total for {pages.with_noun("page", "pages")}{note}: {describe(tally, has_marks)}"
 }
 
 fn describe(tally: Tally, has_marks: Bool) -> Text {

@@ -13,3 +13,9 @@ test describe {
 test "the largest page doesn't overflow" {
   expect saving(Tally { black: 1 << 62, removed: (1 << 62) - 1 }).ends_with("(99.9%)")
 }
+
+test total_line {
+  1, none, Tally {}, false    => "total for 1 page: saved 0 of 0 black dots"
+  1, 0, Tally {}, true        => "total for 1 page (0 left out): saved 0 of 0 black dots, spared 0"
+  2000, 1000, Tally {}, false => "total for 2,000 pages (1,000 left out): saved 0 of 0 black dots"
+}

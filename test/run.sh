@@ -33,7 +33,9 @@ expect_text err 'no such file or folder'
 
 expect_exit 0 "$PROGRAM" --help
 expect_text out usage
-for option in '--keep [PAGES:]' '--keep-pages PAGES' '--dpi N' /STEP; do expect_text out "$option"; done
+for option in '--keep [PAGES:]' '--keep-pages PAGES' '--dpi N' /STEP --skip-blank; do
+  expect_text out "$option"
+done
 
 # The program's limits let it read and write the files that it's given.
 expect_exit 0 "$PROGRAM" -r 1 -p blank in --out saved
