@@ -9,6 +9,7 @@ import io
 import tasks
 import ./input { has_changed, piece_size, stat_stream }
 import ./marks { JobStyle }
+import ./output
 import ./packing
 import ./page { Filter, Tally }
 import ./pbm { Header, HeaderParser }
@@ -50,12 +51,12 @@ pub fn plan(style: JobStyle, file_size: Size) -> Plan? {
     chosen.style == style and chosen.cores * chosen.buffer_size <= 1024 * 1024
   }
 
-  if style.skips_blank or file_size < min_batch_bands * piece_size { return none }
+  if file_size < min_batch_bands * piece_size { return none }
 
   // A pipe takes far longer than the filter does, and longer still if cores take turns to fill it.
   // An output that can't be looked at may be one too.
-  output = try stat_stream("/dev/stdout")
-  if output.kind is :pipe | :socket or cores.count() == 1 { return none }
+  stdout = try stat_stream("/dev/stdout")
+  if stdout.kind is :pipe | :socket or cores.count() == 1 { return none }
   Plan { style, cores: min(cores.count(), max_cores), buffer_size: piece_size }
 }
 
@@ -100,9 +101,11 @@ fn page_after(page: Page, file: io.File) -> Page? {
   none
 }
 
-// Prints the pages and their lines of the report, and returns their tally. `original` is the file
+pub data BatchTotals { tally: Tally, left_out: Size }
+
+// Prints the pages and their lines of the report, and returns their totals. `original` is the file
 // as it was when the job began.
-pub fn Plan.print(self, file: io.File, original: io.Stat, pages: [Page]) -> Tally {
+pub fn Plan.print(self, file: io.File, original: io.Stat, pages: [Page]) -> BatchTotals {
   claim before print_band(_, was, _, style, buffer) {
     was == original and style == @style and buffer.size == @buffer_size
   }
@@ -169,6 +172,7 @@ fn print_band(file: io.File, original: io.Stat, band: Band, style: JobStyle, edi
 
   (page, header) = (band.page, band.page.header)
   page_style = style.for_page(page.number)
+  may_leave_out = style.may_leave_out(page.number)
   var filter = Filter.for_band(header.width, header.height, page_style, band.top, band.bottom)
   edit bytes = buffer[..(filter.input_end() - filter.first_held()) * page.row_size()]
   count = file.read_at(page.start + filter.first_held() * page.row_size(), edit bytes)
@@ -180,18 +184,31 @@ fn print_band(file: io.File, original: io.Stat, band: Band, style: JobStyle, edi
     has_turn = turn_came(band.turn).wait_until(() => Turns.is_up(band.turn))
     if not has_turn { fail file.error(:canceled) }
 
-    io.with_stdout(write => {
-      if band.top == 0 { write(header.text()) }
-      write(rows)
-    })
+    print_rows(band, rows, may_leave_out and Turns.is_white_above(band))
   })
 
   page_tally = Turns.count(band, filter.tally)
   if band.bottom == header.height {
-    io.print_error(report.page_line(page.number, false, page_tally, style.has_marks()))
+    is_left_out = may_leave_out and page_tally.black == 0
+    if is_left_out { Turns.count_left_out() }
+    io.print_error(report.page_line(page.number, is_left_out, page_tally, style.has_marks()))
   }
 
   Turns.end_turn()
+}
+
+// `is_held` says that the page may yet be left out, so none of it has been printed. Then the first
+// band with a black dot also prints all that's above it.
+fn print_rows(band: Band, rows: [u8], is_held: Bool) {
+  if is_held and output.is_white(rows) { return }
+
+  io.with_stdout(write => {
+    if is_held or band.top == 0 {
+      output.write_top(band.page.header, band.top * band.page.row_size(), write)
+    }
+
+    write(rows)
+  })
 }
 
 data Band { turn: Size, page: Page, top: Size, bottom: Size }
@@ -205,9 +222,18 @@ type Progress {
   bands_printed: Size = 0,
   page_tally: Tally = Tally {},
   batch_tally: Tally = Tally {},
+  left_out: Size = 0,
 }
 
-locked port Turns = Progress { next_band, is_up, count, end_turn, total }
+locked port Turns = Progress {
+  next_band,
+  is_up,
+  is_white_above,
+  count,
+  count_left_out,
+  end_turn,
+  total,
+}
 
 const turns = tasks.Notify.new()
 
@@ -243,6 +269,9 @@ fn Progress.next_band(edit self, plan: Plan, pages: [Page]) -> Band? {
 
 fn Progress.is_up(self, turn: Size) -> Bool { @bands_printed == turn }
 
+// Whether the page has no black dot above the band whose turn it is.
+fn Progress.is_white_above(self, band: Band) -> Bool { band.top == 0 or @page_tally.black == 0 }
+
 // Adds the tally of the band whose turn it is, and returns its page's so far.
 fn Progress.count(edit self, band: Band, tally: Tally) -> Tally {
   claim result == @page_tally
@@ -255,9 +284,11 @@ fn Progress.count(edit self, band: Band, tally: Tally) -> Tally {
   @page_tally
 }
 
+fn Progress.count_left_out(edit self) { @left_out += 1 }
+
 fn Progress.end_turn(edit self) {
   @bands_printed += 1
   turn_came(@bands_printed).wake_all()
 }
 
-fn Progress.total(self) -> Tally { @batch_tally }
+fn Progress.total(self) -> BatchTotals { BatchTotals { tally: @batch_tally, left_out: @left_out } }

@@ -43,19 +43,19 @@ pub fn filter_pages(
   claim if succeeds {
     result.tally.removed
       == filter_page.calls.sum(call => call.result?.removed else 0)
-        + Plan.print.calls.sum(call => call.result?.removed else 0)
+        + Plan.print.calls.sum(call => call.result?.tally.removed else 0)
   }
 
   claim if succeeds {
     result.tally.black
       == filter_page.calls.sum(call => call.result?.black else 0)
-        + Plan.print.calls.sum(call => call.result?.black else 0)
+        + Plan.print.calls.sum(call => call.result?.tally.black else 0)
   }
 
   claim if succeeds {
     result.tally.spared
       == filter_page.calls.sum(call => call.result?.spared else 0)
-        + Plan.print.calls.sum(call => call.result?.spared else 0)
+        + Plan.print.calls.sum(call => call.result?.tally.spared else 0)
   }
 
   // The job only succeeds if every page did, and the input then ended between pages.
@@ -105,7 +105,9 @@ fn print_batch(edit input: Input, header: Header, plan: Plan, edit totals: Total
   pages = plan.batch(file, file_size, first)
   last = pages.last() else return false
 
-  totals.tally.add(plan.print(file, original, pages))
+  batch = plan.print(file, original, pages)
+  totals.tally.add(batch.tally)
+  totals.left_out += batch.left_out
   for page in pages { totals.count_page(page.header) }
   input.seek(last.end())
   true

@@ -30,15 +30,30 @@ fn is_inside(x: Int, y: Int, left: Int, top: Int, width: Int, height: Int) -> Bo
 }
 
 // What a run should print, with the counts taken from the model's pages.
-fn model_outcome(pages: [Grid], rim: Int, pattern: Pattern, marks: [PlainMark] = []) -> Outcome {
-  var outcome = Outcome {}, all_before = 0, all_after = 0, all_spared = 0
+fn model_outcome(
+  pages: [Grid],
+  rim: Int,
+  pattern: Pattern,
+  marks: [PlainMark] = [],
+  skips_blank: Bool = false,
+) -> Outcome {
+  var outcome = Outcome {}, all_before = 0, all_after = 0, all_spared = 0, left_out = 0
   for index, page in pages {
     output = page.hollowed_around(rim, pattern, (x, y) => {
       marks.any(mark => mark.pages.has(index + 1) and mark.covers(x, y))
     })
 
-    outcome.stdout.append(output.pbm())
-    outcome.stderr += "page {index + 1}: {saving(page.black_count(), output.black_count())}"
+    is_named =
+      marks.any(mark => mark.option.starts_with("--keep-pages") and mark.pages.has(index + 1))
+    outcome.stderr += "page {index + 1}"
+    if skips_blank and page.black_count() == 0 and not is_named {
+      outcome.stderr += " (left out)"
+      left_out += 1
+    } else {
+      outcome.stdout.append(output.pbm())
+    }
+
+    outcome.stderr += ": {saving(page.black_count(), output.black_count())}"
     if not marks.is_empty() {
       spared = output.black_count() - page.hollowed(rim, pattern).black_count()
       outcome.stderr += ", spared {spared.with_commas()}"
@@ -60,7 +75,9 @@ fn model_outcome(pages: [Grid], rim: Int, pattern: Pattern, marks: [PlainMark] =
   }
 
   noun = if pages.size == 1 { "page" } else { "pages" }
-  outcome.stderr += "total for {pages.size} {noun}: {saving(all_before, all_after)}"
+  outcome.stderr += "total for {pages.size} {noun}"
+  if skips_blank { outcome.stderr += " ({left_out} left out)" }
+  outcome.stderr += ": {saving(all_before, all_after)}"
   if not marks.is_empty() { outcome.stderr += ", spared {all_spared.with_commas()}" }
   outcome.stderr += "\n"
   outcome
@@ -169,6 +186,30 @@ test "a marked job's pages, report and warnings are the model's" (
   with_tool(() => {
     expect hollow(arguments, pages.flat_map(page => page.pbm()))
       == model_outcome(pages, rim, pattern, marks)
+  })
+}
+
+// A page that's white above `top`, and so is often blank.
+data LowSketch { sketch: Sketch, top: Place }
+type LowSketches = List<LowSketch> where 1 <= it.size <= 3
+
+test "a job without its blank pages is the model's" (
+  sketches: LowSketches,
+  rim: Few,
+  pattern: Pattern,
+  drawn: DrawnMarks,
+) with scenarios {
+  pages = sketches.map(low => {
+    whole = low.sketch.draw()
+    grid_of(whole.width, whole.height, (x, y) => y >= low.top and whole.is_black(x, y))
+  })
+
+  marks = drawn.map(mark => mark.plain(50))
+  options = marks.map(mark => mark.option).join(" ")
+  arguments = "--skip-blank -r {rim} -p {pattern.name} {options} --dpi 50"
+  with_tool(() => {
+    expect hollow(arguments, pages.flat_map(page => page.pbm()))
+      == model_outcome(pages, rim, pattern, marks, skips_blank: true)
   })
 }
 
@@ -550,14 +591,15 @@ test "a reader that goes away ends the tool with 141" with scenarios {
 // This is main with buffers so small that three cores share pages that the model can check.
 fn main_on_cores() -> u8 { run_on_cores([]) }
 
-fn run_on_cores(marks: [Mark]) -> u8 {
-  style = JobStyle { rim: 2, pattern: :quarter, marks }
+fn run_on_cores(marks: [Mark], skips_blank: Bool = false) -> u8 {
+  style = JobStyle { rim: 2, pattern: :quarter, marks, skips_blank }
   plan = Plan { style, cores: 3, buffer_size: 40 }
   {
     var input = Input.open("in.pbm", plan.buffer_size), totals = Totals {}
     io.with_stdout(write => { totals = job.filter_pages(edit input, style, plan, write) })
     for mark in totals.unused { io.print_error(report.warning_line(mark)) }
-    io.print_error(report.total_line(totals.pages, none, totals.tally, style.has_marks()))
+    left_out = if skips_blank { some(totals.left_out) } else { none }
+    io.print_error(report.total_line(totals.pages, left_out, totals.tally, style.has_marks()))
   } catch failure {
     return match failure {
       BadPage(bad) => io.report(1, "hollow: page {bad.number}: {bad.damage.message}")
@@ -619,6 +661,51 @@ test "marks find their pages and rows, whichever core has them" with scenarios {
     write_file("in.pbm", pages.flat_map(page => page.pbm()))
     simulate(only: [], () => { expect hollow("") == expected })
   })
+}
+
+fn skipping_main_on_cores() -> u8 {
+  words = "--keep-pages 4 --keep 1:0,0,99,99"
+  options = cli.parse<Marking>("hollow", words.words().list()) catch _ { return 2 }
+  run_on_cores(options.keeps.filter_map(keep => keep.to_mark(none)), skips_blank: true)
+}
+
+fn check_skipping_on_cores(pages: [Grid], run_job: fn() -> Outcome) {
+  marks = [
+    PlainMark { option: "--keep-pages 4", pages: [4], covers: is_inside(_, _, 0, 0, 999, 999) },
+    PlainMark { option: "--keep 1:0,0,99,99", pages: [1], covers: is_inside(_, _, 0, 0, 99, 99) },
+  ]
+  expected = model_outcome(pages, 2, :quarter, marks, skips_blank: true)
+  scenarios.run(skipping_main_on_cores, autostart: false, () => {
+    write_file("in.pbm", pages.flat_map(page => page.pbm()))
+    expect run_job() == expected
+  })
+}
+
+fn white(height: Int) -> Grid { grid_of(19, height, (_, _) => false) }
+fn dot_in_row(row: Int) -> Grid { grid_of(19, 30, (x, y) => (x, y) == (18, row)) }
+
+test "however the cores are timed, just the blank pages are left out" with scenarios {
+  // The eighth page is too short to share, so it comes between two batches.
+  pages = [
+    white(40),
+    dot_in_row(29),
+    white(300),
+    white(30),
+    tall_page(40),
+    dot_in_row(0),
+    white(30),
+    white(3),
+    white(400),
+    dot_in_row(14),
+  ]
+  check_skipping_on_cores(pages, () => simulate(only: [], () => hollow("")))
+}
+
+test "one black dot in any row keeps its page, whether it's shared or read in order"
+    with scenarios {
+  last_height = each(3, 400)  // Only the longer job is worth sharing.
+  pages = [white(30), dot_in_row(each(0..30)), white(last_height)]
+  check_skipping_on_cores(pages, () => hollow(""))
 }
 
 test "a long comment after pages that were shared is still read" with scenarios {
