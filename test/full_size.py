@@ -143,6 +143,37 @@ def check_marked_job():
         assert run.stderr.splitlines() == report, run.stderr
 
 
+def check_blank_pages():
+    """The pages and the report are the same from a file or a pipe, on one core or several."""
+    width, height = 4957, 7016
+    white = b"P4\n4957 7016\n" + (bytes(619) + b"\x07") * height  # Its spare bits are set.
+    letter = pbm([0] * 1000 + draw(width, height - 1000, random.Random(4)), width)
+    first_dot = pbm([1 << width - 1] + [0] * (height - 1), width)
+    last_dot = white[:-1] + b"\x08"
+    pages = [white, letter, white, white, last_dot, pbm([0], 1), first_dot, white, letter, white]
+    left_out = [1, 3, 6, 8, 10]
+    marks = "--keep-pages 4,11 --keep 3:0,0,2147483647,2147483647 --keep-pages 11"
+    pathlib.Path("job.pbm").write_bytes(b"".join(pages))
+
+    usual = subprocess.run([PROGRAM, "job.pbm", *marks.split()], capture_output=True, check=True)
+    rest, expected = usual.stdout, b""
+    report = usual.stderr.decode().replace("10 pages:", "10 pages (5 left out):")
+    for number, page in enumerate(pages, 1):
+        if number in left_out:
+            report = report.replace(f"page {number}:", f"page {number} (left out):")
+        else:
+            expected += rest[: len(page)]
+        rest = rest[len(page) :]
+
+    for start in ["< job.pbm STET_CORES=4", "< job.pbm STET_CORES=1", "cat job.pbm |"]:
+        for way_out in [">", "--out"]:
+            command = f'{start} "$PROGRAM" --skip-blank {marks} {way_out} out.pbm'
+            run = subprocess.run(command, shell=True, capture_output=True, text=True, check=True)
+            assert pathlib.Path("out.pbm").read_bytes() == expected, f"wrong dots: {command}"
+            assert run.stderr == report, run.stderr
+            os.remove("out.pbm")
+
+
 def check_long_roll(marks, marked_columns):
     """Pipes in a solid page of 1 GB, which has more dots than 32 bits can count."""
     width, height = 8000, 1_000_000
@@ -186,5 +217,6 @@ check_page(2049, 1500, 70, "blank")  # A rim that's wider than a word
 check_page(6001, 4000, 300, "quarter")  # A window that outgrows the input's buffer
 check_job_from_file()
 check_marked_job()
+check_blank_pages()
 check_long_roll([], 0)
 check_long_roll(["--keep", "1-2147483647:101,0,5000,2147483647"], 5000)

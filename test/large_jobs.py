@@ -126,6 +126,25 @@ def check_memory(command, large_pages, is_shared=False):
     assert long < min(short + noise, 20_000), f"{command} went from {short} KB to {long} KB"
 
 
+def check_long_white_top(command):
+    """A page of 1 GB has its only black dot at the very end, and isn't kept in memory till then."""
+    header, size = b"P4\n8000 1000000\n", 1_000_000_000
+    with open("job.pbm", "wb") as job:
+        job.write(header)
+        job.seek(size - 1, os.SEEK_CUR)
+        job.write(b"\x01" + TINY_PAGE * 30_000)  # Their lines keep it running while it's measured.
+
+    report, stderr = full_pipe()
+    process = subprocess.Popen(["bash", "-c", f"exec {command}"], stderr=stderr, env=FOUR_CORES)
+    os.close(stderr)
+    assert any(line.startswith("page 1: saved 0 of 1 ") for line in report), f"{command} lost it"
+    peak = status(process, "VmHWM")
+
+    total = report.read().splitlines()[-1]
+    assert process.wait() == 0 and total.startswith("total for 30,001 pages (0 left out)"), total
+    assert peak < 20_000, f"{command} used {peak} KB"
+
+
 check_shrinking_file()
 check_rewritten_file('"$PROGRAM" job.pbm')
 check_rewritten_file('STET_CORES=1 "$PROGRAM" < job.pbm')
@@ -138,3 +157,6 @@ if os.path.exists("/proc/self/status"):
 
     MARKS = "--keep 1-/3:9,9,2147483647,2147483647 --keep-pages 2-2147483647/2,2147483647"
     check_memory(f'"$PROGRAM" {MARKS} job.pbm > /dev/null', 600, is_shared=True)
+
+    check_long_white_top('"$PROGRAM" --skip-blank job.pbm > /dev/null')
+    check_long_white_top('"$PROGRAM" --skip-blank < <(cat job.pbm) > /dev/null')
