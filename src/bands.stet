@@ -7,6 +7,7 @@
 import cores
 import io
 import tasks
+import ./dots { is_blank }
 import ./input { has_changed, piece_size, stat_stream }
 import ./marks { JobStyle }
 import ./output
@@ -142,29 +143,37 @@ fn print_band(file: io.File, original: io.Stat, band: Band, style: JobStyle, edi
   claim never uses files except [files.read]
   claim every contents: List<u8> {
     if succeeds and io.holds(file.name, contents) and band.page.end() <= contents.size {
-      heading = if band.top == 0 { band.page.header.text() } else { "" }
-      io.printed() is some(printed)
-        and printed.starts_with(heading)
-        and any Turns.count(counted, tally) returned _ {
-          counted == band
-            and band.page.sheet(contents).yields(
-              band.top,
-              band.bottom,
-              style.for_page(band.page.number),
-              printed[heading.size..],
-              tally.black,
-              tally.removed,
-              tally.spared,
-            )
-        }
+      io.printed() is some(printed) and any print_rows(_, rows, is_held) returned _ {
+        band.prints(rows, is_held, printed)
+          and any Turns.count(counted, tally) returned _ {
+            counted == band
+              and band.page.sheet(contents).yields(
+                band.top,
+                band.bottom,
+                style.for_page(band.page.number),
+                rows,
+                tally.black,
+                tally.removed,
+                tally.spared,
+              )
+          }
+      }
     }
+  }
+
+  // Its page is held back just if it may be left out, and is white so far.
+  claim before print_rows(_, _, is_held) {
+    is_held
+      == (style.may_leave_out(band.page.number) and last Turns.is_white_above(band) returned true)
   }
 
   claim Turns.count.calls.size <= 1
 
   // A page's line has the sum of its bands' tallies, and only comes after the last of them.
-  claim before report.page_line(number, _, tally, has_marks) {
+  claim before report.page_line(number, is_left_out, tally, has_marks) {
     number == band.page.number
+      and is_left_out == (style.may_leave_out(number) and tally.black == 0)
+      and Turns.count_left_out.calls.size == (if is_left_out { 1 } else { 0 })
       and has_marks == style.has_marks()
       and band.bottom == band.page.header.height
       and last Turns.count returned tally
@@ -178,14 +187,36 @@ fn print_band(file: io.File, original: io.Stat, band: Band, style: JobStyle, edi
   count = file.read_at(page.start + filter.first_held() * page.row_size(), edit bytes)
   if count < bytes.size or has_changed(original, file.stat()) { fail file.error(:changed) }
 
+  spec var hollowed = List<u8>()
+
   // The filter has all that it needs, so the band comes out in one piece.
   _ = filter.push(edit bytes, rows => {
     // The wait ends early if another core has failed.
     has_turn = turn_came(band.turn).wait_until(() => Turns.is_up(band.turn))
     if not has_turn { fail file.error(:canceled) }
 
+    spec hollowed = rows
     print_rows(band, rows, may_leave_out and Turns.is_white_above(band))
   })
+
+  prove every contents: List<u8> {
+    if io.holds(file.name, contents) and page.end() <= contents.size {
+      filter.has_read(page.sheet(contents))
+    }
+  }
+
+  prove every contents: List<u8> {
+    if io.holds(file.name, contents) and page.end() <= contents.size {
+      page.sheet(contents).yields(
+        band.top, band.bottom, page_style, hollowed, filter.tally.black, filter.tally.removed,
+        filter.tally.spared,
+      )
+    }
+  }
+
+  prove io.printed() is some(printed) and any print_rows(_, rows, is_held) returned _ {
+    rows == hollowed and band.prints(rows, is_held, printed)
+  }
 
   page_tally = Turns.count(band, filter.tally)
   if band.bottom == header.height {
@@ -200,15 +231,48 @@ fn print_band(file: io.File, original: io.Stat, band: Band, style: JobStyle, edi
 // `is_held` says that the page may yet be left out, so none of it has been printed. Then the first
 // band with a black dot also prints all that's above it.
 fn print_rows(band: Band, rows: [u8], is_held: Bool) {
+  claim if succeeds {
+    io.printed() is some(printed) and band.prints(rows, is_held, printed)
+  }
+
   if is_held and output.is_white(rows) { return }
 
+  if is_held { print_top(band.page.header, band.top * band.page.row_size()) }
   io.with_stdout(write => {
-    if is_held or band.top == 0 {
-      output.write_top(band.page.header, band.top * band.page.row_size(), write)
-    }
-
+    if band.top == 0 and not is_held { write(band.page.header.text()) }
     write(rows)
   })
+}
+
+// Whether `printed` is all that's owed for a band that became these rows.
+spec fn Band.prints(self, rows: [u8], is_held: Bool, printed: [u8]) -> Bool {
+  opaque
+
+  if is_held and is_blank(rows) { return printed.is_empty() }
+  if not is_held and @top > 0 { return printed == rows }
+  printed == @page.header.text().bytes + white_bytes(@top * @page.row_size()) + rows
+}
+
+spec fn white_bytes(size: Int) -> [u8] { range_list(0, size).map(_ => u8(0)) }
+
+// Prints a page's header, and then `white_size` bytes of white rows.
+fn print_top(header: Header, white_size: Int) {
+  require white_size >= 0
+
+  claim if succeeds {
+    io.printed() == header.text().bytes + white_bytes(white_size)
+  }
+
+  io.with_stdout(write => write(header.text()))
+  white = output.white_piece(white_size)
+  var done = 0
+  while done < white_size {
+    invariant 0 <= done <= white_size and io.printed() == header.text().bytes + white_bytes(done)
+
+    size = min(white_size - done, white.size)
+    io.with_stdout(write => write(white[..size]))
+    done += size
+  }
 }
 
 data Band { turn: Size, page: Page, top: Size, bottom: Size }

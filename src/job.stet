@@ -4,7 +4,7 @@ part proofs/job
 
 import io
 import ./bands { Page, Plan }
-import ./dots { row_size_of }
+import ./dots { is_blank, row_size_of }
 import ./input { Input }
 import ./marks { JobStyle, Mark }
 import ./output { PageWriter }
@@ -68,6 +68,17 @@ pub fn filter_pages(
   var totals = Totals { unused: style.marks }
   {
     while read_header(edit input) is some(header) {
+      invariant totals.tally.removed
+        == filter_page.calls.sum(call => call.result?.removed else 0)
+          + Plan.print.calls.sum(call => call.result?.tally.removed else 0)
+      invariant totals.tally.black
+        == filter_page.calls.sum(call => call.result?.black else 0)
+          + Plan.print.calls.sum(call => call.result?.tally.black else 0)
+      invariant totals.tally.spared
+        == filter_page.calls.sum(call => call.result?.spared else 0)
+          + Plan.print.calls.sum(call => call.result?.tally.spared else 0)
+      invariant filter_page never failed and Plan.print never failed
+
       if sharing is some(plan) and print_batch(edit input, header, plan, edit totals) { continue }
       write_page(edit input, header, style, write, edit totals)
     }
@@ -98,6 +109,11 @@ fn read_header(edit input: Input) -> Header? {
 // Prints the page whose header has just been read, and some that follow it, on several cores.
 // Returns false, and does nothing, if they're better done in order.
 fn print_batch(edit input: Input, header: Header, plan: Plan, edit totals: Totals) -> Bool {
+  claim if succeeds {
+    totals.left_out
+      == old totals.left_out + Plan.print.calls.sum(call => call.result?.left_out else 0)
+  }
+
   file = input.file else return false
   file_size = input.file_size else return false
   original = input.original else panic("an open file can always be looked at")
@@ -121,11 +137,21 @@ fn write_page(
   write: fn([u8]) fails io.Error,
   edit totals: Totals,
 ) {
-  claim before filter_page(_, _, used, _, _, _) { used == style.for_page(old totals.pages + 1) }
-  claim before report.page_line(number, _, tally, has_marks) {
+  claim before filter_page(_, _, used, may, _, _) {
+    used == style.for_page(old totals.pages + 1)
+      and may == style.may_leave_out(old totals.pages + 1)
+  }
+
+  claim before report.page_line(number, is_left_out, tally, has_marks) {
     number == old totals.pages + 1
+      and is_left_out == (style.may_leave_out(number) and tally.black == 0)
       and has_marks == style.has_marks()
       and last filter_page returned tally
+  }
+
+  // It's counted as left out just if its line says so.
+  claim if succeeds {
+    totals.left_out == old totals.left_out + report.page_line(is_left_out: true).calls.size
   }
 
   page_style = style.for_page(totals.pages + 1)
@@ -147,16 +173,20 @@ fn filter_page(
   edit writer: PageWriter,
 ) -> Tally {
   proved require writer.header == header and writer.is_held and writer.rows.is_empty()
+  proved require writer.is_intact()
   claim if succeeds { Input.fill never failed }
 
+  // The page is left out just if it may be, and has no black dot.
+  claim if succeeds { writer.is_held == (may_leave_out and result.black == 0) }
+
   // It takes exactly one page's bytes from the input. It writes the header and what that page
-  // becomes, and returns their tally.
+  // becomes, or nothing if it's left out, and returns their tally.
   claim if succeeds {
     stream = (old input).buffered() + input.received[old input.received.size..]
     size = header.height * row_size_of(header.width)
     size <= stream.size
       and input.buffered() == stream[size..]
-      and writer.written == header.text().bytes + writer.rows
+      and writer.written == (if writer.is_held { [] } else { header.text().bytes + writer.rows })
       and Sheet { width: header.width, height: header.height, bytes: stream[..size] }.yields(
         0,
         header.height,
@@ -179,7 +209,8 @@ fn filter_page(
     invariant filter.is_done() or filter.can_resume(input.buffered())
     invariant (filter.width, filter.height, filter.style, filter.end)
       == (header.width, header.height, style, header.height)
-    invariant filter.first_row == 0 and not writer.is_held
+    invariant filter.first_row == 0 and writer.header == header and writer.is_intact()
+    invariant writer.is_held == (may_leave_out and is_blank(writer.rows))
     invariant stream == filter.input + input.buffered()[filter.held_size()..]
     invariant if filter.is_done() {
       filter.input.size == header.height * row_size_of(header.width)
@@ -200,6 +231,17 @@ fn filter_page(
     proof one_more_push(was, filter, above, writer.rows[above.size..])
     input.skip(used)
   }
+
+  proof rules.only_blank_yields_blank(
+    Sheet { width: header.width, height: header.height, bytes: filter.input },
+    0,
+    header.height,
+    style,
+    writer.rows,
+    filter.tally.black,
+    filter.tally.removed,
+    filter.tally.spared,
+  )
 
   filter.tally
 }

@@ -17,10 +17,27 @@ pub type PageWriter {
   pub readonly written: ProofOnly<List<u8>> = proof_only([]),
 }
 
+// Only white rows are held back, and once anything has been written, everything has. That's true
+// until a write fails.
+pub spec fn PageWriter.is_intact(self) -> Bool {
+  if @is_held {
+    @written.is_empty() and is_blank(@rows) and @rows.size == @white_size
+  } else {
+    @written == @header.text().bytes + @rows
+  }
+}
+
 pub fn PageWriter.new(header: Header) -> PageWriter { PageWriter { header } }
 
 // The rows' spare bits have to be white.
 pub fn PageWriter.add(edit self, rows: [u8], write: fn([u8]) fails io.Error) {
+  proved require @is_intact()
+
+  claim @header == old @header
+  claim if succeeds {
+    @is_intact() and @rows == old @rows + rows and @is_held == (old @is_held and is_blank(rows))
+  }
+
   if @is_held and is_white(rows) {
     @white_size += rows.size
   } else {
@@ -33,26 +50,36 @@ pub fn PageWriter.add(edit self, rows: [u8], write: fn([u8]) fails io.Error) {
 
 // Writes whatever has been held back, and holds back no more.
 pub fn PageWriter.release(edit self, write: fn([u8]) fails io.Error) {
+  proved require @is_intact()
+
+  claim @header == old @header and @rows == old @rows
+  claim if succeeds { @is_intact() and not @is_held }
+
   if not @is_held { return }
 
-  write_top(@header, @white_size, bytes => pass_on(bytes, write, edit @written))
+  pass_on(@header.text(), write, edit @written)
+  white = white_piece(@white_size)
+  var done = 0
+  while done < @white_size {
+    invariant 0 <= done <= @white_size and @written == @header.text().bytes + @rows[..done]
+
+    size = min(@white_size - done, white.size)
+    pass_on(white[..size], write, edit @written)
+    done += size
+  }
+
   @is_held = false
 }
 
-pub fn is_white(bytes: [u8]) -> Bool { count_black(bytes) == 0 }
+pub fn is_white(bytes: [u8]) -> Bool {
+  claim result == is_blank(bytes)
 
-// Writes a page's header, and then `white_size` bytes of white rows.
-pub fn write_top(header: Header, white_size: Int, write: fn([u8]) fails io.Error) {
-  write(header.text())
-
-  white = List.filled(min(white_size, white_piece_size), u8(0))
-  var left = white_size
-  while left > 0 {
-    size = min(left, white.size)
-    write(white[..size])
-    left -= size
-  }
+  proof dots.blank_has_no_dots(bytes)
+  count_black(bytes) == 0
 }
+
+// White bytes to write, again and again if `size` of them would take much memory.
+pub fn white_piece(size: Int) -> List<u8> { List.filled(min(size, white_piece_size), u8(0)) }
 
 // A claim can't name the calls of `write`, so a page's bytes all go through here to be recorded.
 fn pass_on(bytes: [u8], write: fn([u8]) fails io.Error, edit written: ProofOnly<List<u8>>) {

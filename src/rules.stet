@@ -2,7 +2,9 @@
 
 part proofs/rules
 
-import ./dots { black_dots, black_in_rows, has_dot, is_black, page_of, row_size_of, rows_of }
+import ./dots {
+  black_dots, black_in_rows, has_dot, is_black, is_blank, page_of, row_size_of, rows_of,
+}
 import ./mask { Area }
 import ./page { Style }
 import ./pattern { Pattern }
@@ -127,6 +129,35 @@ pub proof fn parts_add_up(
   )
 
   dots.rows_of_join(upper, lower, row_size_of(sheet.width), middle - top, bottom - middle)
+}
+
+// Hollowing never makes rows blank, so what they become shows whether they had a black dot.
+pub proof fn only_blank_yields_blank(
+  sheet: Sheet,
+  top: Int,
+  bottom: Int,
+  style: Style,
+  output: [u8],
+  black: Int,
+  removed: Int,
+  spared: Int,
+) {
+  require sheet.is_whole(), sheet.yields(top, bottom, style, output, black, removed, spared)
+
+  claim black >= 0 and is_blank(output) == (black == 0)
+
+  page = page_of(sheet.bytes, sheet.width)
+  (before, after) = (page[top..bottom], rows_of(output, row_size_of(sheet.width)))
+  dots.rows_have_all_dots(output, row_size_of(sheet.width), bottom - top)
+  dots.blank_rows_have_no_dots(before)
+  dots.blank_rows_have_no_dots(after)
+  dots.blank_has_no_dots(output)
+  prove after.size == before.size
+  prove every k in 0..after.size {
+    (black_dots(after[k]) == 0) == (black_dots(before[k]) == 0)
+  } by {
+    row_is_as_blank(after[k], page, top + k, style)
+  }
 }
 
 // The rest of this file is about harm to a page. `before` is any page, and `after` is what it

@@ -51,3 +51,20 @@ pub proof fn rows_have_all_dots(bytes: [u8], size: Int, count: Int) {
     row_is_slice(bytes, size, count - 1)
   }
 }
+
+// The bytes, the count of black dots and the dots themselves all agree on what's blank.
+pub proof fn blank_has_no_dots(bytes: [u8]) {
+  claim black_dots(bytes) >= 0 and is_blank(bytes) == (black_dots(bytes) == 0)
+  claim is_blank(bytes) == every x in 0..8 * bytes.size { not has_dot(bytes, x) }
+
+  prove every i in 0..bytes.size {
+    bytes[i] == 0 or any x in 0..8 { has_dot(bytes, 8 * i + x) }
+  }
+}
+
+pub proof fn blank_rows_have_no_dots(rows: [List<u8>]) {
+  claim black_in_rows(rows) >= 0
+  claim (black_in_rows(rows) == 0) == every k in 0..rows.size { black_dots(rows[k]) == 0 }
+
+  if rows.size > 0 { blank_rows_have_no_dots(rows[..rows.size - 1]) }
+}

@@ -23,3 +23,30 @@ proof fn fall_is_dots_removed(before: [u8], after: [u8]) {
   bits_are_dots(before, before.size)
   bits_are_dots(after, after.size)
 }
+
+// A row's first black dot has white on its left, so it's kept.
+proof fn first_dot_is_kept(row: [u8], page: [List<u8>], y: Int, style: Style, x: Int) {
+  require is_hollowed_row(row, page, y, style), is_black(page, x, y)
+  decreases x
+
+  claim not is_blank(row)
+
+  if is_black(page, x - 1, y) {
+    first_dot_is_kept(row, page, y, style, x - 1)
+  } else {
+    prove has_dot(row, x)
+  }
+}
+
+proof fn row_is_as_blank(row: [u8], page: [List<u8>], y: Int, style: Style) {
+  require is_hollowed_row(row, page, y, style)
+
+  claim (black_dots(row) == 0) == (black_dots(page[y]) == 0)
+
+  dots.blank_has_no_dots(row)
+  dots.blank_has_no_dots(page[y])
+  prove every x in 0..8 * row.size { has_dot(page[y], x) or not has_dot(row, x) }
+  prove every x in 0..8 * row.size { not (has_dot(page[y], x) and is_blank(row)) } by {
+    if has_dot(page[y], x) { first_dot_is_kept(row, page, y, style, x) }
+  }
+}
