@@ -253,6 +253,27 @@ spec fn Band.prints(self, rows: [u8], is_held: Bool, printed: [u8]) -> Bool {
   printed == @page.header.text().bytes + white_bytes(@top * @page.row_size()) + rows
 }
 
+// All that's been printed of a page, once the bands that became `rows` have had their turns.
+spec fn Page.printed(self, rows: [u8], may_leave_out: Bool) -> [u8] {
+  if rows.is_empty() or (may_leave_out and is_blank(rows)) {
+    []
+  } else {
+    @header.text().bytes + rows
+  }
+}
+
+// Holding bands back loses no row, and prints none twice.
+pub proof fn bands_add_up(band: Band, may_leave_out: Bool, above: [u8], rows: [u8], printed: [u8]) {
+  require above.size == band.top * band.page.row_size(), rows.size > 0
+  require band.prints(rows, may_leave_out and is_blank(above), printed)
+
+  claim band.page.printed(above, may_leave_out) + printed
+    == band.page.printed(above + rows, may_leave_out)
+
+  prove is_blank(above + rows) == (is_blank(above) and is_blank(rows))
+  prove if is_blank(above) { above == white_bytes(above.size) }
+}
+
 spec fn white_bytes(size: Int) -> [u8] { range_list(0, size).map(_ => u8(0)) }
 
 // Prints a page's header, and then `white_size` bytes of white rows.

@@ -33,6 +33,9 @@ pub type Rectangle {
 pub fn Keep.to_mark(self, dpi: Dpi?) -> Mark? {
   claim never panics
 
+  // No rectangle keeps a blank page, however large it is.
+  claim if result is some(mark) { mark.keeps_blank == (self is :keep_pages(_)) }
+
   match self {
     :keep(rectangle) => Mark {
       option: "--keep {rectangle}",

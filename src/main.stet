@@ -55,6 +55,7 @@ fn Options.style(self) -> JobStyle {
 fn run(options: Options) {
   claim before job.filter_pages(_, style, sharing, _) {
     (style.rim, style.pattern) == (options.rim, options.pattern)
+      and style.skips_blank == options.skip_blank
       and last Options.style returned style
       and if sharing is some(plan) { plan.style == style }
   }

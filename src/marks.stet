@@ -51,6 +51,13 @@ pub fn JobStyle.has_marks(self) -> Bool { not @marks.is_empty() }
 
 // Whether this page is left out if it turns out to be blank.
 pub fn JobStyle.may_leave_out(self, number: Int) -> Bool {
+  claim result
+    == (@skips_blank and every mark in @marks {
+      if mark.keeps_blank {
+        every range in mark.pages { not range.has(number) }
+      }
+    })
+
   @skips_blank and not @marks.any(mark => mark.keeps_blank and mark.names_page(number))
 }
 

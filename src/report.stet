@@ -5,6 +5,7 @@ import ./page { Tally }
 
 pub fn page_line(number: Int, is_left_out: Bool, tally: Tally, has_marks: Bool) -> Text {
   claim result.ends_with(describe(tally, has_marks))
+  claim result.starts_with("page {number}".bytes + if is_left_out { " (left out): " } else { ": " })
 
   note = if is_left_out { " (left out)" } else { "" }
   "page {number}{note}: {describe(tally, has_marks)}"
@@ -15,6 +16,11 @@ pub fn warning_line(unused: Mark) -> Text { "warning: {unused.option} is on no p
 // `left_out` is none unless blank pages are being left out.
 pub fn total_line(pages: Int, left_out: Int?, tally: Tally, has_marks: Bool) -> Text {
   claim result.ends_with(describe(tally, has_marks))
+  claim if left_out is some(count) {
+    result.ends_with(
+      " (".bytes + decimal_with_commas(count) + " left out): " + describe(tally, has_marks)
+    )
+  }
 
   note = if left_out is some(count) { " ({count.with_commas()} left out)" } else { "" }
   "total for {pages.with_noun("page", "pages")}{note}: {describe(tally, has_marks)}"

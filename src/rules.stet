@@ -252,6 +252,16 @@ pub proof fn the_saving_is_exact(before: [List<u8>], after: [List<u8>], style: S
   }
 }
 
+// A page is only left out if this count is 0, so one black dot is enough to keep it.
+pub proof fn one_black_dot_counts(page: [List<u8>], x: Int, y: Int) {
+  require is_black(page, x, y)
+
+  claim black_in_rows(page) > 0
+
+  dots.blank_has_no_dots(page[y])
+  dots.blank_rows_have_no_dots(page)
+}
+
 pub proof fn a_marked_dot_never_changes(
   before: [List<u8>],
   after: [List<u8>],
