@@ -205,15 +205,6 @@ fn print_band(file: io.File, original: io.Stat, band: Band, style: JobStyle, edi
     }
   }
 
-  prove every contents: List<u8> {
-    if io.holds(file.name, contents) and page.end() <= contents.size {
-      page.sheet(contents).yields(
-        band.top, band.bottom, page_style, hollowed, filter.tally.black, filter.tally.removed,
-        filter.tally.spared,
-      )
-    }
-  }
-
   prove io.printed() is some(printed) and any print_rows(_, rows, is_held) returned _ {
     rows == hollowed and band.prints(rows, is_held, printed)
   }
@@ -269,9 +260,6 @@ pub proof fn bands_add_up(band: Band, may_leave_out: Bool, above: [u8], rows: [u
 
   claim band.page.printed(above, may_leave_out) + printed
     == band.page.printed(above + rows, may_leave_out)
-
-  prove is_blank(above + rows) == (is_blank(above) and is_blank(rows))
-  prove if is_blank(above) { above == white_bytes(above.size) }
 }
 
 spec fn white_bytes(size: Int) -> [u8] { range_list(0, size).map(_ => u8(0)) }

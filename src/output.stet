@@ -74,7 +74,6 @@ pub fn PageWriter.release(edit self, write: fn([u8]) fails io.Error) {
 pub fn is_white(bytes: [u8]) -> Bool {
   claim result == is_blank(bytes)
 
-  proof dots.blank_has_no_dots(bytes)
   count_black(bytes) == 0
 }
 

@@ -152,7 +152,6 @@ pub proof fn only_blank_yields_blank(
   dots.blank_rows_have_no_dots(before)
   dots.blank_rows_have_no_dots(after)
   dots.blank_has_no_dots(output)
-  prove after.size == before.size
   prove every k in 0..after.size {
     (black_dots(after[k]) == 0) == (black_dots(before[k]) == 0)
   } by {
@@ -259,7 +258,6 @@ pub proof fn one_black_dot_counts(page: [List<u8>], x: Int, y: Int) {
   claim black_in_rows(page) > 0
 
   dots.blank_has_no_dots(page[y])
-  dots.blank_rows_have_no_dots(page)
 }
 
 pub proof fn a_marked_dot_never_changes(

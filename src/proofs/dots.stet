@@ -56,10 +56,6 @@ pub proof fn rows_have_all_dots(bytes: [u8], size: Int, count: Int) {
 pub proof fn blank_has_no_dots(bytes: [u8]) {
   claim black_dots(bytes) >= 0 and is_blank(bytes) == (black_dots(bytes) == 0)
   claim is_blank(bytes) == every x in 0..8 * bytes.size { not has_dot(bytes, x) }
-
-  prove every i in 0..bytes.size {
-    bytes[i] == 0 or any x in 0..8 { has_dot(bytes, 8 * i + x) }
-  }
 }
 
 pub proof fn blank_rows_have_no_dots(rows: [List<u8>]) {

@@ -31,11 +31,7 @@ proof fn first_dot_is_kept(row: [u8], page: [List<u8>], y: Int, style: Style, x:
 
   claim not is_blank(row)
 
-  if is_black(page, x - 1, y) {
-    first_dot_is_kept(row, page, y, style, x - 1)
-  } else {
-    prove has_dot(row, x)
-  }
+  if is_black(page, x - 1, y) { first_dot_is_kept(row, page, y, style, x - 1) }
 }
 
 proof fn row_is_as_blank(row: [u8], page: [List<u8>], y: Int, style: Style) {
@@ -45,7 +41,6 @@ proof fn row_is_as_blank(row: [u8], page: [List<u8>], y: Int, style: Style) {
 
   dots.blank_has_no_dots(row)
   dots.blank_has_no_dots(page[y])
-  prove every x in 0..8 * row.size { has_dot(page[y], x) or not has_dot(row, x) }
   prove every x in 0..8 * row.size { not (has_dot(page[y], x) and is_blank(row)) } by {
     if has_dot(page[y], x) { first_dot_is_kept(row, page, y, style, x) }
   }
