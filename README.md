@@ -28,6 +28,7 @@ It also works in a pipeline:
 | `--keep [PAGES:]LEFT,TOP,WIDTH,HEIGHT[mm]` | | Leaves a rectangle solid, on those pages or on every page. |
 | `--keep-pages PAGES` | | Leaves whole pages solid. |
 | `--dpi N` | | The pages' dots per inch, from 1 to 100,000. Only `mm` uses it, and needs it. |
+| `--skip-blank` | | Leaves out the pages that have no black dot. |
 
 Removed dots can't be put back, so it refuses to write to the file that it's reading, whether either
 is named or redirected. It can't see through a pipe, so `cat FILE | hollow --out FILE` replaces FILE.
@@ -60,6 +61,26 @@ that succeeds warns of each mark that covers no dot of any page. For the square 
     warning: --keep-pages 3- is on no page
     total for 1 page: saved 12,150 of 40,000 black dots (30.3%), spared 12,150
 
+## Leaving out blank pages
+A mail merge often has an empty page after each letter. With `--skip-blank`, nothing is written of a
+page that has no black dot, not even its header. One dot is enough to keep a page. To try it on the
+square above and an empty page:
+
+    (cat tmp/square.pbm; echo P4 200 200; head -c 5000 /dev/zero) > tmp/merge.pbm
+    tmp/hollow tmp/merge.pbm --out tmp/light.pbm --skip-blank
+
+That prints:
+
+    page 1: saved 24,300 of 40,000 black dots (60.7%)
+    page 2 (left out): saved 0 of 0 black dots
+    total for 2 pages (1 left out): saved 24,300 of 40,000 black dots (60.7%)
+
+- Pages keep the numbers that they had in the input, in the report and for marks, and the warnings
+  are the same as without the option.
+- A page that `--keep-pages` names is never left out, so `--keep-pages 2-/2` keeps the blank backs for
+  two-sided printing. A `--keep` rectangle doesn't keep a page, however large it is.
+- If every page is left out, the output or the `--out` file is empty, and the exit is 0.
+
 ## Speed
 It works on up to 512 dots at a time, in a buffer of 256 KB, and skips the search in rows that can't
 be part of a heavy area. A very wide rim or page needs more memory, about five rims' worth of rows.
@@ -74,8 +95,8 @@ with AVX-512. The file was already in memory, and the output was thrown away.
 | `hollow FILE \| cat` | 2.1 s | 3.1 s | 2.3 MB |
 | `cat FILE \| hollow \| cat` | 3.7 s | 3.5 s | 2.2 MB |
 
-With a few marks, it's nearly as fast. Times through pipes vary by a third from run to run. To
-measure them yourself:
+With a few marks or `--skip-blank`, it's nearly as fast. Times through pipes vary by a third from run
+to run. To measure them yourself:
 
     bench/print_run.py 2000 > tmp/job.pbm
     bench/compare.py tmp/job.pbm tmp/hollow cat
@@ -108,6 +129,15 @@ Of marks, once the options have been read:
 - A stretch of millimetres becomes exactly the dots that are even partly inside it.
 - The test of whether a mark covers any dot of a given page is exact.
 
+Of blank pages, once the options have been read:
+- A page may be left out just if `--skip-blank` is given and no `--keep-pages` names it.
+- On one core, nothing is written of such a page if it has no black dot. Every other page is written
+  whole, as it would be without the option.
+- On several, a band is given whether its page is white above it. If that's right, and the bands take
+  their turns in order, what they print adds up to the same.
+- A page's line says "left out", and 1 is added to the job's or the batch's count, just if the page
+  may be left out and its count of black dots is 0. The total's line gives the job's count.
+
 And of a job as a whole:
 - On one core, a page with bytes missing never succeeds. On several, a band that was only partly
   read is never printed.
@@ -121,8 +151,8 @@ And of a job as a whole:
 
 ## Where the proofs stop
 - On one core, they start at the bytes that reads have put in the input's buffer, and at the header
-  that the parser returned. They end at `job.pass_on`, which hands bytes to the output. A write that
-  went round that function wouldn't be seen.
+  that the parser returned. They end at `output.pass_on`, which hands bytes to the output. A write
+  that went round that function wouldn't be seen.
 - On several cores, they cover one band at a time, from the file to standard output, if the file
   doesn't change meanwhile. Bands are proved to be dealt in order and without gaps, but not that
   each one is then printed and counted, in that order.
@@ -137,11 +167,14 @@ And of a job as a whole:
 - That the warnings are of just the marks that were on no page, in order and as typed.
 - That bands come out in order, that a shared page's line and its batch's total have all their
   bands, and that one core's failure fails the batch.
+- That a band is told rightly whether its page is white above it, and that the counts of pages left
+  out start at 0 and each batch returns its own.
+- That `--skip-blank` changes no warning, and what it writes of a page that's cut short.
 - That a change to the file shows in its size or time, and that they're compared with those that it
   had when it was opened.
-- That the whole program's memory doesn't grow with the job, or with a mark's height or range of
-  pages. It's measured on a 1 GB page, and on jobs of over 200,000 pages from files and pipes, on one
-  core and on four.
+- That the whole program's memory doesn't grow with the job, with a mark's height or range of pages,
+  or with the white rows that `--skip-blank` holds back. It's measured on 1 GB pages, and on jobs of
+  over 200,000 pages from files and pipes, on one core and on four.
 - That the pages are never written to the input file.
 - That rows come out as they go in.
 - The report's percentages, its count of pages and the rest of its wording.
