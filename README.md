@@ -105,70 +105,70 @@ It uses up to four cores when it prints a large file's pages to anything but a p
 other work is keeping the cores busy, one is faster, so set `STET_CORES=1`.
 
 ## What's proved
-A large file's pages are shared among cores in *batches*, and each page is cut into *bands* of rows.
+On several cores, a file is filtered in *batches* of pages, and each page is cut into *bands* of rows.
 
-`src/rules.stet` says, dot by dot, what a page has to become. An unmarked dot with no white within
-the rim distance takes the pattern, and every other dot stays as it is. For every page, rim, pattern
-and set of marked areas:
-- The rows that are written are exactly that, however the input is cut into pieces. That covers the
-  vector code, the rows that are skipped, and each band of a page that's shared among cores.
+**What a page becomes.** An unmarked dot with no white within the rim distance takes the pattern, and
+every other dot stays as it is. `src/rules.stet` states that rule. For every page, rim, pattern and
+set of marked areas:
+- The rows that are written, of a page or of a band, follow that rule exactly.
 - So a white dot never turns black, and a black dot within the rim distance of white is always kept.
-- A stroke that's up to two rims thick is untouched, measured across, down or diagonally.
+- A stroke is untouched wherever it's at most two rims thick, measured across, down or diagonally.
+  Where thin strokes merge into a thicker spot, that spot can lose dots.
 - A marked dot never changes, and every other dot comes out as it would with no marks.
-- The black, saved and spared dots that are counted for a page, or for a band, are exact. The saving
-  is the number of dots that turned from black to white, and saved plus spared is what the page would
-  save with no marks.
-- On one core, each page's line in the report is made from its own counts, and the total from their
-  sum. On several, a band's counts are added to its page's and its batch's, and the total has what
-  each batch returns. Each line's text gives the saved and black dots, and ends with the spared ones
-  if there are marks.
 
-Of marks, once the options have been read:
-- No mark is dropped, and a page gets the area of each mark that names it, and no other.
-- A range has its first page, and just those that are a whole number of steps later, up to any last.
+**The report.**
+- The counts of black, saved and spared dots are exact, for a page on one core and for a band on
+  several. The saving is the number of dots that turned from black to white, and saved plus spared is
+  what would be saved with no marks.
+- On one core, a page's line gives its own counts, and the total gives their sum.
+
+**Marks,** once the options have been read.
+- No mark is dropped. A page gets the area of each mark that names its number, and no other.
+- A range such as `2-7/4` names just its first page and those a whole number of steps later, up to
+  its end.
 - A stretch of millimetres becomes exactly the dots that are even partly inside it.
-- The test of whether a mark covers any dot of a given page is exact.
+- A mark counts as on a page exactly when it covers at least one of that page's dots.
 
-Of blank pages, once the options have been read:
-- A page may be left out just if `--skip-blank` is given and no `--keep-pages` names it.
-- On one core, nothing is written of such a page if it has no black dot. Every other page is written
-  whole, as it would be without the option.
-- On several, a band is given whether its page is white above it. If that's right, and the bands take
-  their turns in order, what they print adds up to the same.
-- A page's line says "left out", and 1 is added to the job's or the batch's count, just if the page
-  may be left out and its count of black dots is 0. The total's line gives the job's count.
+**Blank pages,** once the options have been read.
+- On one core, a page is left out exactly when `--skip-blank` is given, the page has no black dot, and
+  no `--keep-pages` names its number. Nothing of it is written. Every other page is written whole, as
+  it would be without the option.
+- On several, the same holds if the bands come out in order, and each is told rightly whether the page
+  above it is white.
+- A page's line says "left out" under just those three conditions, going by its count of black dots.
 
-And of a job as a whole:
-- On one core, a page with bytes missing never succeeds. On several, a band that was only partly
+**Failures and memory.**
+- On one core, a page whose rows are cut short never succeeds. On several, a band that was only partly
   read is never printed.
 - Rows that are read from a file are only used if its size and time are unchanged after that read.
 - If a page or a batch fails, or reading the input or saving the output reports a failure, the job
   gets no total and no warnings, and doesn't exit with 0.
-- The plan for sharing a file gives the cores at most 1 MB of buffers, and a batch lists at most 512
-  pages. At most two rims of rows stay in the input's buffer for the filter to finish, and that
-  buffer only grows with what's asked of it. The filter's own working rows aren't counted here.
-- No input can crash the parser of a page's header, or of a mark.
+- No input can crash the code that parses a page's header or a mark.
+- On several cores, the buffers for reading take at most 1 MB in all, and a batch has at most 512
+  pages. On one, the filter leaves at most two rims of rows waiting in the input's buffer. Neither
+  limit counts the filter's own working rows.
 
 ## Where the proofs stop
-- On one core, they start at the bytes that reads have put in the input's buffer, and at the header
-  that the parser returned. They end at `output.pass_on`, which hands bytes to the output. A write
-  that went round that function wouldn't be seen.
+- On one core, they start from a page's width and height, and the bytes that were read for it. They
+  end at `output.pass_on`, which hands bytes to the output, and say nothing of any other write.
 - On several cores, they cover one band at a time, from the file to standard output, if the file
-  doesn't change meanwhile. Bands are proved to be dealt in order and without gaps, but not that
-  each one is then printed and counted, in that order.
-- They don't show that a good job finishes. Outside those parsers, indexes and sums that the
+  doesn't change meanwhile.
+- They don't show that a good job finishes. Outside the two parsers, indexes and sums that the
   compiler can't show to be safe are checked as the program runs.
 
 ## What's only tested
-- Reading a file or a pipe in order, what a header means and how it's written, and finding where
-  each page of a batch begins.
-- What the text of a mark means, from its numbers to its rectangle's sides, which texts are refused,
-  and that a mark names the pages of all its ranges.
+- Reading a file or a pipe in order, finding where each page begins, taking its width and height from
+  its header, and the form of the header that's written.
+- That each page gets the right number. That number decides its marks, and whether `--keep-pages`
+  keeps it when it's blank.
+- What the text of a mark means: where its rectangle's sides are, that `--keep-pages` covers the whole
+  page, that a list names just the pages of its ranges, and which texts are refused.
 - That the warnings are of just the marks that were on no page, in order and as typed.
-- That bands come out in order, that a shared page's line and its batch's total have all their
-  bands, and that one core's failure fails the batch.
-- That a band is told rightly whether its page is white above it, and that the counts of pages left
-  out start at 0 and each batch returns its own.
+- On several cores, that every band is printed and counted, in order, and is told rightly whether the
+  page above it is white, and that one core's failure fails the batch. So whole pages, their lines and
+  the total are only tested there.
+- That the report's lines are printed, one for every page. Its percentages, the total's counts of
+  pages and of pages left out, and the rest of its wording.
 - That `--skip-blank` changes no warning, and what it writes of a page that's cut short.
 - That a change to the file shows in its size or time, and that they're compared with those that it
   had when it was opened.
@@ -176,10 +176,9 @@ And of a job as a whole:
   or with the white rows that `--skip-blank` holds back. It's measured on 1 GB pages, and on jobs of
   over 200,000 pages from files and pipes, on one core and on four.
 - That the pages are never written to the input file.
-- That rows come out as they go in.
-- The report's percentages, its count of pages and the rest of its wording.
-- That a damaged header is refused, which exit code a failure gets, and that `--out` is all or
-  nothing through a kill, a power loss or a failing disk.
+- That rows come out as they go in. With `--out` to a pipe they don't yet (see REVIEWS.md).
+- That a header that's damaged or cut short is refused, and which exit code a failure gets.
+- That an `--out` file is all or nothing through a kill, a power loss or a failing disk.
 
 The tests also compare pages and reports with a dot-by-dot model on generated pages, and with a
 second model on full-size ones.
