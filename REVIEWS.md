@@ -52,3 +52,49 @@ and thin strokes that merge.
   two minutes, full and closed outputs, signals, a paused job, and two jobs with one `--out`.
 - 10,000 marks, pages 200,000,000 dots high or 80,000,000 wide, and a rim of 19,999 on a page of
   40,000 by 40,000. None took over 2 seconds.
+
+## 2027-01-08, second review, at d31871d
+The code is the same as above. One more small bug, in the report of a job whose output fails. No wrong
+dot or wrong count was found.
+
+### Bug: a page is reported although its last write failed
+A limit on the file's size stands in for a disk that fills, 644 bytes before the end of page 20:
+
+    bench/print_run.py 20 > tmp/job.pbm
+    (ulimit -f 84959; STET_CORES=1 tmp/main tmp/job.pbm > tmp/cut.pbm)    # in bash
+
+- **Right:** lines for pages 1 to 19, and then the error, as with `STET_CORES=4` or from a pipe. Page 20
+  never ended, and TICKET.md says that the report is the same on any number of cores.
+- **Got:** also `page 20: saved 13,984,534 of 20,061,181 black dots (69.7%)`, though that page is cut
+  short. Someone who goes on from the last page reported would miss it.
+
+The job does exit with 2, and has no total. With A4 pages it's rare: a cut one byte before the end of
+each of the other 19 was reported rightly. Small pages show it readily, as in
+`tmp/main tmp/square.pbm > /dev/full`, which reports page 1 with nothing written. With
+`(cat tmp/square.pbm; sleep 3) | tmp/main > /dev/full`, the error only comes once the input closes.
+
+### The first review's bug reaches devices too
+`tmp/main tmp/bad.pbm --out >(wc -c)` reports two pages and sends 0 bytes. A terminal device, in place
+of a printer's port, also got nothing of a reported page that was followed by junk.
+
+### For the owner to decide
+The three gaps above still stand. README.md and NOTES.md don't name these two.
+- **A stopped `--out` job leaves its pages in a hidden file.** After Ctrl-C, SIGTERM, SIGHUP or running
+  out of memory, a 20-page job left 87 MB in `.NAME.<hex>.saving~`, beside the output. The next job with
+  the same `--out` removes it. If each job has a new name, copies of the letters pile up unseen.
+- **A job can fail after `--out` has been replaced.** With an I/O error injected into the folder's last
+  sync, the exit was 2 and there was no total, but the file had all the new pages. README.md says that
+  it's replaced only if the whole job succeeds.
+
+### What was tried
+- 650 generated jobs against a new model, each with AVX-512 and also under valgrind, which has AVX2 but
+  not AVX-512. They had rims up to 500, slanted edges, pages about two rims wide, mixed paper sizes,
+  marks and blank pages. All matched. Rows that look like headers or comments came out right too.
+- 2,000 A4 pages (8.7 GB) from a file, from a pipe and to `--out`, with marks across the batches' ends.
+- About 200 runs with a failure injected into a read, write, sync, rename, lock or open. None exited
+  with 0 and wrong pages, or left part of a job under the `--out` name.
+- `--out` with private files, dangling links, descriptors, and long or non-UTF-8 names. Closed standard
+  streams, file times from 1901 to 2446, and named pipes whose other end opens two minutes late.
+- Odd spellings of options, odd values of `STET_CORES`, and limits on memory, stack and open files.
+- Speed on busy cores, with eight jobs at once, and with rims from 1 to the limit. The slowest was
+  100,000 small pages with 20,000 marks, which took 9 seconds, against 0.3 with no marks.
