@@ -4,12 +4,22 @@
 import os
 import pathlib
 import subprocess
+import time
+import tty
 
 COMMAND = 'exec "$PROGRAM" -r 1 -p blank'
 
 PAGE = b"P4\n8 3\n\x7f\x7f\x7f"
 HOLLOWED = b"P4\n8 3\n\x7fA\x7f"
 BLANK = b"P4\n8 3\n\0\0\0"
+
+# These send the pages to whatever `out` is, as a stream even if it's a regular file.
+REDIRECTIONS = [
+    "> out",
+    "--out /dev/stdout > out",
+    "--out link_to_stdout > out",
+    "--out /dev/fd/3 3> out",
+]
 
 
 def line(number):
@@ -19,6 +29,38 @@ def line(number):
 def run(arguments, job):
     shell = ["bash", "-c", f"{COMMAND} {arguments}"]
     return subprocess.run(shell, input=job, capture_output=True, timeout=60)
+
+
+def start(arguments, job):
+    """The job's input stays open."""
+    shell, pipe = ["bash", "-c", f"{COMMAND} {arguments}"], subprocess.PIPE
+    process = subprocess.Popen(shell, stdin=pipe, stderr=pipe, bufsize=0)
+    process.stdin.write(job)
+    return process
+
+
+def make_output(kind):
+    """Makes `out` one of that kind, and returns a reader of it that never waits."""
+    out = pathlib.Path("out")
+    out.unlink(missing_ok=True)
+    if kind == "terminal":
+        reader, terminal = os.openpty()  # The terminal is left open, or reads would fail.
+        tty.setraw(terminal)
+        os.set_blocking(reader, False)
+        out.symlink_to(os.ttyname(terminal))
+    else:
+        os.mkfifo(out) if kind == "pipe" else out.touch()
+        reader = os.open(out, os.O_RDONLY | os.O_NONBLOCK)
+    return open(reader, "rb", buffering=0)
+
+
+def receive(reader, size):
+    """Returns what has arrived, once that's `size` bytes or it's clear that no more will."""
+    received, deadline = b"", time.monotonic() + 20
+    while len(received) < size and time.monotonic() < deadline:
+        received += reader.read() or b""
+        time.sleep(0.001)
+    return received
 
 
 def check_pages_come_before_their_lines():
@@ -40,4 +82,46 @@ def check_pages_come_before_their_lines():
         assert (outcome.returncode, outcome.stdout, outcome.stderr) == (code, b"", expected), outcome
 
 
+def check_same_as_standard_output(kind, ways):
+    """Wherever the input pauses or ends, each way gets what standard output does, as promptly."""
+    job = PAGE + BLANK + PAGE + b"x"
+    for size in range(len(job) + 1):
+        usual = run("", job[:size])
+        for way in ways:
+            case = f"{way}, to a {kind}, after {size} bytes"
+            with make_output(kind) as reader, start(way, job[:size]) as process:
+                assert receive(reader, len(usual.stdout)) == usual.stdout, f"held back: {case}"
+                _, report = process.communicate(timeout=60)
+                assert (process.returncode, report) == (usual.returncode, usual.stderr), case
+                assert not reader.read(), f"too much was written: {case}"
+
+
+def check_other_devices():
+    os.symlink("/dev/null", "link_to_null")
+    for device in ["/dev/null", "link_to_null", "/dev/zero"]:
+        outcome = run(f"--out {device}", PAGE)
+        assert (outcome.returncode, outcome.stderr) == (0, run("", PAGE).stderr), outcome
+
+
+def check_earlier_contents_stay():
+    """A file that the shell opened to add to is never emptied or replaced."""
+    out = pathlib.Path("added")
+    for way, added in [
+        ("--out /dev/stdout >> added", HOLLOWED),
+        ("--out /dev//./fd/1 >> added", HOLLOWED),
+        ("--out link_to_stdout >> added", HOLLOWED),
+        ("--out /dev/stderr 2>> added", HOLLOWED + run("", PAGE).stderr),
+        ("--out /dev/fd/3 3>> added", b""),
+    ]:
+        out.write_bytes(b"earlier")
+        assert run(way, PAGE).returncode == (0 if added else 2), way
+        assert out.read_bytes() == b"earlier" + added, way
+
+
+os.symlink("/dev/stdout", "link_to_stdout")
+check_same_as_standard_output("pipe", ["--out out", "--out >(cat > out)", *REDIRECTIONS])
+check_same_as_standard_output("terminal", ["--out out", '--out "$(readlink out)"', *REDIRECTIONS])
+check_same_as_standard_output("file", REDIRECTIONS)
 check_pages_come_before_their_lines()
+check_other_devices()
+check_earlier_contents_stay()
