@@ -36,14 +36,18 @@ None.
   never counted, and are written as white.
 - Pages don't affect each other, and the pattern starts again at each one's top left corner.
 - A page's line in the report comes as that page ends. The total comes only after all the output has
-  been written, so a job that fails has none. Rows that have gone to standard output stay there.
+  been written, so a job that fails has none. Rows that have gone out stay there, except in an
+  ordinary `--out` file.
 - If the report can't be written, the pages still are, and the job exits with 0.
 - If a file's size or time changes while it's being read, or a read finds that it ends early, the job
   fails with 2, and nothing more is printed from it. A change that keeps both the size and the time
   isn't noticed. If the file is renamed, removed or replaced by a rename, the job goes on with it.
   A file that only grows has changed too, so use a pipe to filter pages as they're made.
 - A percentage is rounded down, and is left out if there were no black dots.
-- If the output's reader goes away, the program ends quietly with 141.
+- If standard output's reader goes away, the program ends quietly with 141. For any other pipe that
+  `--out` names, that's a failed write, so it says so and exits with 2.
+- `--out /dev/stdout`, `/dev/stderr`, a link to either, and a descriptor such as `/dev/fd/3` aren't
+  ordinary files, even if they're redirected to one. A descriptor's file is refused unless it's empty.
 - A mark's numbers are plain digits, with no sign or space, and may have leading zeros. The limit of
   2,147,483,647 is on each number as it's typed, and not on the dots that millimetres come to.
 - A step on a single page, as in `5/2`, is refused.

@@ -176,7 +176,8 @@ set of marked areas:
   or with the white rows that `--skip-blank` holds back. It's measured on 1 GB pages, and on jobs of
   over 200,000 pages from files and pipes, on one core and on four.
 - That the pages are never written to the input file.
-- That rows come out as they go in. With `--out` to a pipe they don't yet (see REVIEWS.md).
+- That rows come out as they go in.
+- That a pipe or a device that `--out` names gets the same bytes as standard output, as promptly.
 - That a header that's damaged or cut short is refused, and which exit code a failure gets.
 - That an `--out` file is all or nothing through a kill, a power loss or a failing disk.
 

@@ -6,6 +6,7 @@
 import cli
 import io
 import ./bands
+import ./destination
 import ./input { Input, stat_stream }
 import ./job { BadPage, Totals }
 import ./keep { Dpi, Keep }
@@ -66,14 +67,14 @@ fn run(options: Options) {
       and (pages, tally) == (totals.pages, totals.tally)
       and left_out == (if options.skip_blank { some(totals.left_out) } else { none })
       and has_marks == not options.keeps.is_empty()
-      and io.save_or_print returned _
+      and destination.write_to returned _
   }
 
   // So do the warnings, which are of the marks that the job left unused.
   claim before report.warning_line(mark) {
     last job.filter_pages returned totals
       and totals.unused.has(mark)
-      and io.save_or_print returned _
+      and destination.write_to returned _
   }
 
   claim if succeeds { report.total_line called }
@@ -93,7 +94,7 @@ fn run(options: Options) {
   }
 
   var totals = Totals {}
-  io.save_or_print(options.out?.path(), write => {
+  destination.write_to(options.out?.path(), write => {
     totals = job.filter_pages(edit input, style, sharing, write)
   })
 

@@ -1,0 +1,47 @@
+// Takes a job's bytes to standard output, or to whatever --out names.
+//
+// An ordinary file is saved all or nothing. Anything else is a *stream*, which gets each write at
+// once. A buffer there would let a page be reported while some of it could still be lost.
+
+import file_changes
+import io
+
+// Passes `fill` a function that writes to `out`, or to standard output if that's none.
+pub fn write_to<E>(out: Path?, fill: fn(fn([u8]) fails io.Error) fails E | io.Error) {
+  claim if succeeds { io.save_or_print never failed and io.File.close never failed }
+
+  if out is some(path) and names_in_dev(path) is not ["stdout"] | ["fd", "1"] {
+    stream = open_stream(path) else return io.save_or_print(path, fill)
+    fill(bytes => stream.add(bytes))
+    stream.close()
+  } else {
+    io.save_or_print(none, fill)
+  }
+}
+
+// Returns none if `path` has to be saved.
+fn open_stream(path: Path) -> io.File? {
+  target = try io.stat(path)
+  if target.kind is not :file { return file_changes.create(path, durable: false) }
+
+  // /dev/stderr, or a link to a standard stream, is a stream even if it's redirected to a file.
+  match Disk.open(:path(path), :to_stream, :default) {
+    :ok(handle) => return io.File.of(handle, path.display())
+    :failed(:invalid) => {}
+    :failed(reason) => fail io.error(path, reason)
+  }
+
+  // A file such as /dev/fd/3 can't be replaced. If it has contents to lose, the save refuses it.
+  if names_in_dev(path) is [first, ..] and first != "shm" and target.size == 0 {
+    return file_changes.create(path, durable: false)
+  }
+
+  none
+}
+
+// The names that follow /dev in `path`. There are none if it's somewhere else.
+fn names_in_dev(path: Path) -> List<Text> {
+  text = path.display()
+  names = text.split('/').filter(name => name != "" and name != ".").map(name => copy name)
+  if text.starts_with("/") and names is ["dev", ..] { names[1..] } else { [] }
+}
