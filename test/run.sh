@@ -46,9 +46,9 @@ cp in original
 expect_exit 2 "$PROGRAM" -r 1 --out in < in
 cmp original in
 
-# Output that was lost is a failure, and gets no total.
+# Output that was lost is a failure, and gets no line in the report and no total.
 if [ -w /dev/full ]; then
   expect_exit 2 sh -c '"$PROGRAM" in > /dev/full'
   expect_text err 'the disk is full'
-  if grep total err; then exit 1; fi
+  if grep -e page -e total err; then exit 1; fi
 fi
