@@ -1,8 +1,11 @@
 #!/usr/bin/env python3
 # Tries the built program, $PROGRAM, on outputs that can't be all or nothing. This needs real pipes,
 # terminals and devices, which the simulated machine doesn't have.
+import itertools
 import os
 import pathlib
+import resource
+import signal
 import subprocess
 import time
 import tty
@@ -31,10 +34,10 @@ def run(arguments, job):
     return subprocess.run(shell, input=job, capture_output=True, timeout=60)
 
 
-def start(arguments, job):
+def start(arguments, job, **options):
     """The job's input stays open."""
     shell, pipe = ["bash", "-c", f"{COMMAND} {arguments}"], subprocess.PIPE
-    process = subprocess.Popen(shell, stdin=pipe, stderr=pipe, bufsize=0)
+    process = subprocess.Popen(shell, stdin=pipe, stderr=pipe, bufsize=0, **options)
     process.stdin.write(job)
     return process
 
@@ -118,6 +121,48 @@ def check_earlier_contents_stay():
         assert out.read_bytes() == b"earlier" + added, way
 
 
+def reported_with_room(room, arguments, job):
+    """Counts the pages reported by a job whose output fills up. A limit stands in for the disk."""
+    def set_limit():
+        resource.setrlimit(resource.RLIMIT_FSIZE, (room, room))
+
+    with make_output("file") as reader, start(arguments, job, preexec_fn=set_limit) as process:
+        assert process.wait(timeout=20) == 2 and len(reader.read()) == room, (arguments, room)
+        *lines, last = process.stderr.read().splitlines()
+    assert last.startswith(b"hollow: "), last
+    return sum(text.startswith(b"page ") for text in lines)
+
+
+def check_output_cut_at_every_byte():
+    """Just the whole pages are reported, and the job ends although its input is still open."""
+    header_size = len(PAGE) - 3
+    for way, room in itertools.product(REDIRECTIONS, range(2 * len(PAGE) + header_size)):
+        reported = reported_with_room(room, way, PAGE * 2 + PAGE[: header_size + 1])
+        assert reported == room // len(PAGE), f"{way} reported {reported} in {room} bytes"
+
+
+def check_output_cut_in_large_pages():
+    """One core and four report the same pages, however little of the last is lost."""
+    page = b"P4\n4960 7016\n" + b"\xff" * 620 * 7016
+    pathlib.Path("job.pbm").write_bytes(page * 3)
+    for cores, pages, lost in itertools.product("14", [1, 2], [0, 1, 644, 70_000]):
+        os.environ["STET_CORES"] = cores
+        room = pages * len(page) - lost
+        assert reported_with_room(room, "job.pbm > out", b"") == room // len(page), (cores, room)
+    del os.environ["STET_CORES"]
+
+
+def check_reader_that_goes_away():
+    quiet = -signal.SIGPIPE  # A shell shows this as 141.
+    for way, code in [("> out", quiet), ("--out /dev/stdout > out", quiet), ("--out out", 2)]:
+        with make_output("pipe") as reader, start(way, PAGE) as process:
+            assert process.stderr.readline() == line(1)
+            reader.close()
+            process.stdin.write(PAGE)
+            assert process.wait(timeout=20) == code, (way, process.returncode)
+            assert process.stderr.read() == (b'hollow: "out": it\'s closed\n' if code == 2 else b"")
+
+
 os.symlink("/dev/stdout", "link_to_stdout")
 check_same_as_standard_output("pipe", ["--out out", "--out >(cat > out)", *REDIRECTIONS])
 check_same_as_standard_output("terminal", ["--out out", '--out "$(readlink out)"', *REDIRECTIONS])
@@ -125,3 +170,6 @@ check_same_as_standard_output("file", REDIRECTIONS)
 check_pages_come_before_their_lines()
 check_other_devices()
 check_earlier_contents_stay()
+check_output_cut_at_every_byte()
+check_output_cut_in_large_pages()
+check_reader_that_goes_away()
