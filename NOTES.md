@@ -18,6 +18,8 @@ None.
 11. A page with even one black dot is never left out. It comes out in its turn, exactly as it would
     without `--skip-blank`.
 12. The report says exactly which pages were left out, and how many.
+13. Except in an ordinary `--out` file, every page that's reported, and not left out, has already been
+    written whole.
 
 ## Other rules
 - Plain-text PBM (P1) isn't packed, and is refused.

@@ -15,8 +15,17 @@ pub fn write_to<E>(out: Path?, fill: fn(fn([u8]) fails io.Error) fails E | io.Er
     fill(bytes => stream.add(bytes))
     stream.close()
   } else {
-    io.save_or_print(none, fill)
+    fill(print)
   }
+}
+
+// Unlike io.write_stdout, this ends the program quietly if the reader has gone.
+fn print(bytes: [u8]) {
+  // It only succeeds once the bytes have left the buffer.
+  claim after Stdout.write(_) returned _ { Stdout.flush called }
+  claim if succeeds { io.printed() == bytes and last Stdout.flush returned :done }
+
+  io.with_stdout(add => add(bytes))
 }
 
 // Returns none if `path` has to be saved.

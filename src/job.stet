@@ -64,6 +64,7 @@ pub fn filter_pages(
   }
 
   claim if succeeds { Input.fill never failed }
+  claim if succeeds { output.pass_on never failed }
 
   var totals = Totals { unused: style.marks }
   {
@@ -149,6 +150,9 @@ fn write_page(
       and last filter_page returned tally
   }
 
+  // A page gets no line if any of its writes failed.
+  claim before report.page_line(_, _, _, _) { output.pass_on never failed }
+
   // It's counted as left out just if its line says so.
   claim if succeeds {
     totals.left_out == old totals.left_out + report.page_line(is_left_out: true).calls.size
@@ -175,6 +179,7 @@ fn filter_page(
   proved require writer.header == header and writer.is_held and writer.rows.is_empty()
   proved require writer.is_intact()
   claim if succeeds { Input.fill never failed }
+  claim if succeeds { output.pass_on never failed }
 
   // The page is left out just if it may be, and has no black dot.
   claim if succeeds { writer.is_held == (may_leave_out and result.black == 0) }

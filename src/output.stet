@@ -54,6 +54,7 @@ pub fn PageWriter.release(edit self, write: fn([u8]) fails io.Error) {
 
   claim @header == old @header and @rows == old @rows
   claim if succeeds { @is_intact() and not @is_held }
+  claim if succeeds { pass_on never failed }
 
   if not @is_held { return }
 
