@@ -4,6 +4,7 @@ import server/scenarios {
   start_command, wait, write_file,
 }
 import sim
+import unix
 import ./bands { Plan }
 import ./plain { Grid, Sketch, SmallRim, grid_of }
 
@@ -576,6 +577,46 @@ test "whatever fails, --out is the old file or the whole new one" with scenarios
     write_file("in.pbm", solid(30, 30).pbm())
     write_file("out.pbm", "earlier")
     check_all_or_nothing("in.pbm -o out.pbm")
+  })
+}
+
+fn file_names() -> List<Text> {
+  var names = List<Text>()
+  main_host().edit_disk(disk => { names = disk.files.keys().sorted() })
+  names
+}
+
+test "a signal before any file operation leaves --out whole, and no copy beside it" with scenarios {
+  signal = each(unix.SignalKind.int, :term, :hup)
+  pages = [solid(30, 30), solid(200, 200)]  // That's more than the first read brings.
+  expected = model_outcome(pages, 1, :quarter)
+  with_tool(() => {
+    write_file("in.pbm", pages.flat_map(page => page.pbm()))
+    var operation = 1
+    loop {
+      write_file("out.pbm", "earlier")
+      process = start_command("-r 1 in.pbm -o out.pbm")
+      (exit_code, paused) = sim.pause_at_file_operation(
+        operation,
+        1m,
+        () => process.wait_for_exit(1m),
+        _ => {
+          process.signal(signal)
+          process.stderr().lines().size
+        },
+      )
+      pages_done = paused else break
+
+      // There's no total, and the save may only finish if the signal came after the last page.
+      expect exit_code == Int(signal.exit_code()) and file_names() == ["in.pbm", "out.pbm"]
+      expect process.stderr().lines().size <= 2 and expected.stderr.starts_with(process.stderr())
+      expect read_file_bytes("out.pbm") == "earlier".bytes
+        or (pages_done == 2 and read_file_bytes("out.pbm") == expected.stdout)
+
+      operation += 1
+    }
+
+    expect operation > 12  // It got as far as the save's last steps.
   })
 }
 
