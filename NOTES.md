@@ -50,6 +50,8 @@ None.
   `--out` names, that's a failed write, so it says so and exits with 2.
 - `--out /dev/stdout`, `/dev/stderr`, a link to either, and a descriptor such as `/dev/fd/3` aren't
   ordinary files, even if they're redirected to one. A descriptor's file is refused unless it's empty.
+- A job that's stopped by a signal prints no message. If it lets the save finish, it still has no total,
+  and ends by the signal. A signal that was ignored when the job began stays ignored.
 - A mark's numbers are plain digits, with no sign or space, and may have leading zeros. The limit of
   2,147,483,647 is on each number as it's typed, and not on the dots that millimetres come to.
 - A step on a single page, as in `5/2`, is refused.

@@ -5,17 +5,26 @@
 
 import file_changes
 import io
+import ./stop { Watch, unwatched }
 
-// Passes `fill` a function that writes to `out`, or to standard output if that's none.
-pub fn write_to<E>(out: Path?, fill: fn(fn([u8]) fails io.Error) fails E | io.Error) {
+// A stopped job has two seconds to end. If it's stuck, the runtime ends it about half a second
+// later than this, and it doesn't clean up.
+const stop_time = 1.1s
+
+// A save asks whether it has been stopped each time that it has taken about this many bytes.
+const bytes_between_checks = 1024 * 1024
+
+// Passes `fill` a function that writes to `out`, or to standard output if that's none. It also gets
+// a Watch, which it has to heed while it reads.
+pub fn write_to<E>(out: Path?, fill: fn(fn([u8]) fails io.Error, Watch) fails E | io.Error) {
   claim if succeeds { io.save_or_print never failed and io.File.close never failed }
 
   if out is some(path) and names_in_dev(path) is not ["stdout"] | ["fd", "1"] {
-    stream = open_stream(path) else return io.save_or_print(path, fill)
-    fill(bytes => stream.add(bytes))
+    stream = open_stream(path) else return save(path, fill)
+    fill(bytes => stream.add(bytes), unwatched)
     stream.close()
   } else {
-    fill(print)
+    fill(print, unwatched)
   }
 }
 
@@ -53,4 +62,30 @@ fn names_in_dev(path: Path) -> List<Text> {
   text = path.display()
   names = text.split('/').filter(name => name != "" and name != ".").map(name => copy name)
   if text.starts_with("/") and names is ["dev", ..] { names[1..] } else { [] }
+}
+
+// The save removes its hidden copy if `fill` fails, so a signal is turned into a failure. Only
+// `fill` has a time limit, since a slow disk still has to finish renaming or removing the copy.
+fn save<E>(path: Path, fill: fn(fn([u8]) fails io.Error, Watch) fails E | io.Error) {
+  stop.watching(forever, watch => {
+    io.save_or_print(path, add => {
+      // This one's Watch would miss a signal that came while the copy was being created.
+      stop.watching(stop_time, _ => {
+        var unchecked = 0
+        fill(bytes => add_in_pieces(bytes, watch, edit unchecked, add), watch)
+      })
+    })
+  })
+}
+
+// With a wide rim, or after a long white top, gigabytes can be written between two reads.
+fn add_in_pieces(bytes: [u8], watch: Watch, edit unchecked: Int, add: fn([u8]) fails io.Error) {
+  for piece in bytes.chunks(bytes_between_checks) {
+    add(piece)
+    unchecked += piece.size
+    if unchecked >= bytes_between_checks {
+      watch.fail_if_stopped()
+      unchecked = 0
+    }
+  }
 }

@@ -2,6 +2,7 @@
 // An io.Reader stops at 64 KB a piece, and only lets its bytes be read.
 
 import io
+import ./stop { Watch }
 
 // This is as much as a pipe holds, and it fits in a core's own cache.
 pub const piece_size = 256 * 1024
@@ -20,6 +21,8 @@ pub type Input {
   // A regular file is read up to the size that it had at first.
   pub readonly file_size: Size?,
   bytes_read: Size = 0,
+
+  pub watch: Watch = stop.unwatched,  // A read fails once this says that the job is stopped.
 
   buffer_size: Size,  // What the buffer grows to after the first read.
   buffer: List<u8>,
@@ -108,6 +111,7 @@ pub fn Input.fill(edit self, count: Size) -> Bool {
     @make_room(count)
     arrived = @read_piece()
     @fail_if_changed()
+    @watch.fail_if_stopped()
     if arrived == 0 { return false }
     @received = proof_only(@received + @buffer[@end..@end + arrived])
     @end += arrived
@@ -160,8 +164,8 @@ fn Input.read_piece(edit self) -> Size {
   }
 
   edit room = @buffer[@end..]
-  file = @file else return read_stdin(edit room)
-  size = @file_size else return read_stream(file, @bytes_read, edit room)
+  file = @file else return read_stdin(@watch, edit room)
+  size = @file_size else return read_stream(file, @bytes_read, @watch, edit room)
   if @bytes_read == size { return 0 }
 
   count = file.read_at(@bytes_read, edit room[..min(room.size, size - @bytes_read)])
@@ -170,17 +174,17 @@ fn Input.read_piece(edit self) -> Size {
 }
 
 // File.read_at would wait for a named pipe to fill all of `into`.
-fn read_stream(file: io.File, at: Size, edit into: [u8]) -> Size {
+fn read_stream(file: io.File, at: Size, watch: Watch, edit into: [u8]) -> Size {
   claim if succeeds { Disk.read_at_yielding returned :ok(result) }
 
-  match Disk.read_at_yielding(file.handle, at, edit into) {
+  match watch.interrupting(() => Disk.read_at_yielding(file.handle, at, edit into)) {
     :ok(count) => count
     :failed(reason) => fail file.error(reason)
     else => fail file.error(:busy)
   }
 }
 
-fn read_stdin(edit into: [u8]) -> Size {
+fn read_stdin(watch: Watch, edit into: [u8]) -> Size {
   claim if succeeds {
     if result == 0 {
       Stdin.read_into returned :closed
@@ -189,7 +193,7 @@ fn read_stdin(edit into: [u8]) -> Size {
     }
   }
 
-  match Stdin.read_into(edit into) {
+  match watch.interrupting(() => Stdin.read_into(edit into)) {
     :ok(count) => count
     :closed => 0
     :failed(reason) => fail io.Error { path: stdin_name, reason }

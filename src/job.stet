@@ -14,6 +14,10 @@ import ./pbm { Damage, Header, HeaderParser }
 import ./report
 import ./rules { Sheet }
 
+// One read can bring enough tiny pages to take seconds, so a job also asks between pages whether it
+// has been stopped. Asking for each one would slow them.
+const pages_between_checks = 32
+
 pub data BadPage { number: Int, damage: Damage }
 
 pub data Totals {
@@ -80,6 +84,7 @@ pub fn filter_pages(
           + Plan.print.calls.sum(call => call.result?.tally.spared else 0)
       invariant filter_page never failed and Plan.print never failed
 
+      if totals.pages % pages_between_checks == 0 { input.watch.fail_if_stopped() }
       if sharing is some(plan) and print_batch(edit input, header, plan, edit totals) { continue }
       write_page(edit input, header, style, write, edit totals)
     }

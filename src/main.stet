@@ -13,6 +13,7 @@ import ./keep { Dpi, Keep }
 import ./marks { JobStyle, Mark }
 import ./pattern { Pattern }
 import ./report
+import ./stop { Stopped }
 import ./units { Dots }
 
 // Saves toner by hollowing out the heavy black areas of binary PBM pages.
@@ -94,7 +95,8 @@ fn run(options: Options) {
   }
 
   var totals = Totals {}
-  destination.write_to(options.out?.path(), write => {
+  destination.write_to(options.out?.path(), (write, watch) => {
+    input.watch = watch
     totals = job.filter_pages(edit input, style, sharing, write)
   })
 
@@ -125,6 +127,10 @@ fn main() -> u8 {
       BadPage(bad) => io.report(1, "hollow: page {bad.number}: {bad.damage.message}")
       cli.Error(e) => cli.report(e)
       io.Error(e) => io.report(2, "hollow: {e}")
+      Stopped(stopped) => {
+        Signals.exit_with_signal(stopped.signal)
+        stopped.signal.exit_code()
+      }
     }
   }
 
