@@ -50,7 +50,7 @@ fn open_stream(path: Path) -> io.File? {
   }
 
   // A file such as /dev/fd/3 can't be replaced. If it has contents to lose, the save refuses it.
-  if names_in_dev(path) is [first, ..] and first != "shm" and target.size == 0 {
+  if names_in_dev(path) is [_] | ["fd", _] and target.size == 0 {
     return file_changes.create(path, durable: false)
   }
 

@@ -121,6 +121,17 @@ def check_earlier_contents_stay():
         assert out.read_bytes() == b"earlier" + added, way
 
 
+def check_ordinary_files():
+    """However it's named, an ordinary file is never taken for a stream, and left with half a job."""
+    out = pathlib.Path("ordinary")
+    os.symlink(out, "link_to_ordinary")
+    names = ["ordinary", "link_to_ordinary", '"/dev/..$PWD/ordinary"', "ordinary >> ordinary"]
+    for name, contents in itertools.product(names, [b"", b"P4\n8 1\nU"]):
+        out.write_bytes(contents)
+        assert run(f"--out {name}", PAGE * 2 + b"junk\n").returncode == 1, name
+        assert out.read_bytes() == contents, name
+
+
 def reported_with_room(room, arguments, job):
     """Counts the pages reported by a job whose output fills up. A limit stands in for the disk."""
     def set_limit():
@@ -170,6 +181,7 @@ check_same_as_standard_output("file", REDIRECTIONS)
 check_pages_come_before_their_lines()
 check_other_devices()
 check_earlier_contents_stay()
+check_ordinary_files()
 check_output_cut_at_every_byte()
 check_output_cut_in_large_pages()
 check_reader_that_goes_away()
