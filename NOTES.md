@@ -20,6 +20,7 @@ None.
 12. The report says exactly which pages were left out, and how many.
 13. Except in an ordinary `--out` file, every page that's reported, and not left out, has already been
     written whole.
+14. An ordinary `--out` file never holds part of a job.
 
 ## Other rules
 - Plain-text PBM (P1) isn't packed, and is refused.

@@ -24,7 +24,7 @@ It also works in a pipeline:
 |-|-|-|
 | `-r`, `--rim DOTS` | 10 | Black dots this close to white are kept. The default is 0.4 mm at 600 dots per inch, so use 5 at 300. A narrower rim saves more, and hollows smaller type. |
 | `-p`, `--pattern NAME` | `quarter` | How much ink stays inside: `half`, `quarter`, `eighth` or `blank`. |
-| `-o`, `--out FILE` | standard output | The file is replaced only if the whole job succeeds. |
+| `-o`, `--out FILE` | standard output | A file, which is saved all or nothing, or a pipe, a terminal or another device. |
 | `--keep [PAGES:]LEFT,TOP,WIDTH,HEIGHT[mm]` | | Leaves a rectangle solid, on those pages or on every page. |
 | `--keep-pages PAGES` | | Leaves whole pages solid. |
 | `--dpi N` | | The pages' dots per inch, from 1 to 100,000. Only `mm` uses it, and needs it. |
@@ -35,6 +35,30 @@ is named or redirected. It can't see through a pipe, so `cat FILE | hollow --out
 
 It exits with 0 when the job is done, 1 if the input is damaged, and 2 for a wrong option or a file
 that can't be read or written, or that changes while it's being read.
+
+## If a job fails or is stopped
+Only a finished job gets a total.
+
+**Standard output, a pipe or a device** gets each row as soon as it's finished, and keeps what it got.
+A page gets its line only once all of it has been written, so you can restart after the last page
+reported. A failed write ends the job with 2 at once, and a signal stops it at once.
+
+**An ordinary `--out` file** always holds all of its old contents or all of the new pages. The pages go
+to a hidden copy, and their lines come as they do. The last step of saving puts that copy in the
+file's place. Only a failure or a stop during that last step can leave the new pages without a total.
+
+After Ctrl-C, SIGTERM or SIGHUP, the job removes the copy, leaves the file as it was, and ends by that
+signal within two seconds. If all the pages have been written, it may finish the save first. A job
+under `nohup` survives a hang-up.
+
+It can't clean up after SIGKILL or another signal, a power cut, or running out of memory. Nor can it if
+it's stuck for over a second after the signal, or until a second Ctrl-C. That can happen with a report
+that nobody reads, a disk that stalls, or a rim so wide that its rows take gigabytes. Then the file is
+still whole, but the pages so far are left beside it in `.NAME.<hex>.saving~`. If `--out` is a link,
+that's beside the file that it leads to. The next job with the same `--out` removes the copy. To remove
+all such copies yourself, run this in that folder while no job is saving there:
+
+    rm -f .*.saving~
 
 ## Leaving areas solid
 Hollowing splits a bar code's wide bars, so mark what has to stay solid. Say that each invoice has
@@ -179,7 +203,9 @@ set of marked areas:
 - That rows come out as they go in.
 - That a pipe or a device that `--out` names gets the same bytes as standard output, as promptly.
 - That a header that's damaged or cut short is refused, and which exit code a failure gets.
-- That an `--out` file is all or nothing through a kill, a power loss or a failing disk.
+- That an `--out` file is all or nothing through a kill, a power loss or a failing disk, and telling
+  an ordinary file from a pipe or a device.
+- That a stopped job removes its hidden copy, and ends in time by its signal.
 
 The tests also compare pages and reports with a dot-by-dot model on generated pages, and with a
 second model on full-size ones.

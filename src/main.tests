@@ -580,6 +580,22 @@ test "whatever fails, --out is the old file or the whole new one" with scenarios
   })
 }
 
+test "only a failure at the very end of the save leaves the new pages without a total"
+    with scenarios {
+  page = solid(30, 30)
+  expected = model_outcome([page], 10, :quarter)
+
+  // The first sync is of the pages, and the second is of their new name.
+  (good_syncs, contents) = each((0, copy "earlier".bytes), (1, expected.stdout))
+  with_tool(() => {
+    write_file("out.pbm", "earlier")
+    main_host().edit_disk(disk => { disk.syncs_before_failure = good_syncs })
+    outcome = hollow("-o out.pbm", page.pbm())
+    expect outcome.exit_code == 2 and not outcome.stderr.contains("total")
+    expect read_file_bytes("out.pbm") == contents and file_names() == ["out.pbm"]
+  })
+}
+
 fn file_names() -> List<Text> {
   var names = List<Text>()
   main_host().edit_disk(disk => { names = disk.files.keys().sorted() })
