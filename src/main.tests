@@ -524,6 +524,15 @@ test "a job that's cut short inside a page fails, and gets no total" with scenar
   })
 }
 
+test "a page that's cut short within a wide rim still has its header written" with scenarios {
+  header = "P4\n400 2000000000\n"
+  stderr = "hollow: page 1: the input ends before the page does\n"
+  with_tool(() => {
+    expect run_command("--rim 199", input: header + "U".repeat(50))
+      == CommandResult { exit_code: 1, stdout: header, stderr }
+  })
+}
+
 test "input that isn't PBM fails, and says why" with scenarios {
   (input, message) = each(
     ("", "the input is empty"),

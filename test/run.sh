@@ -28,6 +28,15 @@ head -c 9 in > short
 expect_exit 1 "$PROGRAM" short
 expect_text err 'the input ends before the page does'
 
+# This page has just one row. A window for the rows that its header promises would take 200 GB.
+printf 'P4\n2000000 2000000000\n' > header
+(cat header; head -c 250000 /dev/zero | LC_ALL=C tr '\0' '\377') > damaged
+for command in '"$PROGRAM" damaged' 'cat damaged | "$PROGRAM"'; do
+  expect_exit 1 sh -c "$command --rim 400000"
+  cmp header out
+  expect_text err 'page 1: the input ends before the page does'
+done
+
 expect_exit 2 "$PROGRAM" missing
 expect_text err 'no such file or folder'
 
