@@ -24,6 +24,8 @@ pub spec fn Finder.rim(self) -> Int { @runs.reach }
 // All that `push` has taken.
 pub spec fn Finder.rows(self) -> [List<u8>] { @window.rows }
 
+pub spec fn Finder.slot_count(self) -> Int { @window.slot_count() }
+
 pub fn Finder.new(rim: Dots, row_size: Size) -> Finder {
   require square_side(rim) <= 8 * row_size
 

@@ -67,6 +67,9 @@ pub type Filter {
   claim @finished < @end or @taken == @input_end()
   claim @page.size == @taken and is_record_of(@page, @first_row, @input, @width)
 
+  // Whatever the header says, the window never takes more memory than the page's rows so far do.
+  claim if @finder is some(finder) { finder.slot_count() <= @taken }
+
 // Whether all the bytes that have come in are this sheet's.
 pub spec fn Filter.has_read(self, sheet: Sheet) -> Bool {
   sheet.is_whole()

@@ -37,6 +37,9 @@ pub spec fn is_combined(columns: [u8], rows: [List<u8>], top: Int, bottom: Int) 
   every x in 0..8 * columns.size { has_dot(columns, x) == has_column(rows, x, top, bottom) }
 }
 
+// How many rows' worth of memory its slots take.
+pub spec fn Window.slot_count(self) -> Int { rows_of(@slots, @block_so_far.size).size }
+
 // The window starts full of white rows.
 pub fn Window.new(height: Size, row_size: Size) -> Window {
   require height >= 1
