@@ -108,7 +108,8 @@ That prints:
 ## Speed
 It works on up to 512 dots at a time, in a buffer of 256 KB, and skips the search in rows that can't
 be part of a heavy area. A very wide rim or page needs more memory, about five rims' worth of rows.
-If there isn't that much, it exits with 102.
+If there isn't that much, it exits with 102. A page that's cut short only takes memory in proportion
+to the bytes that came, whatever its header says.
 
 These are for an office's print run of 2,000 A4 pages at 600 dots per inch (8.7 GB), on four cores
 with AVX-512. The file was already in memory, and the output was thrown away.

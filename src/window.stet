@@ -12,17 +12,18 @@ pub type Window {
   pub readonly rows: ProofOnly<List<List<u8>>> = proof_only([]),  // All that it has taken in.
 
   // There's a slot for each row. The slots before `next_slot` hold this block's rows. Each of the
-  // others holds the previous block's rows from that slot on, combined.
+  // others holds the previous block's rows from that slot on, combined. They aren't made until the
+  // first row comes, so a page that's cut short doesn't pay for rows that it never had.
   slots: List<u8>,
   next_slot: Size,
   block_so_far: List<u8>,  // This block's rows, combined.
 }
   claim @next_slot < @height and @next_slot <= @rows.size
-  claim @block_so_far.size > 0 and @slots.size == @height * @block_so_far.size
-  claim rows_of(@slots, @block_so_far.size).size == @height
+  claim @block_so_far.size > 0
+  claim @has_slots() or (@slots.is_empty() and @rows.is_empty())
   claim rows_of(@slots, @block_so_far.size)[..@next_slot] == @rows[@rows.size - @next_slot..]
   claim is_combined(@block_so_far, @rows, @rows.size - @next_slot, @rows.size)
-  claim every slot in @next_slot + 1..@height {
+  claim @slots.is_empty() or every slot in @next_slot + 1..@height {
     block_start = @rows.size - @next_slot
     is_combined(
       rows_of(@slots, @block_so_far.size)[slot],
@@ -40,6 +41,10 @@ pub spec fn is_combined(columns: [u8], rows: [List<u8>], top: Int, bottom: Int) 
 // How many rows' worth of memory its slots take.
 pub spec fn Window.slot_count(self) -> Int { rows_of(@slots, @block_so_far.size).size }
 
+spec fn Window.has_slots(self) -> Bool {
+  @slot_count() == @height and @slots.size == @height * @block_so_far.size
+}
+
 // The window starts full of white rows.
 pub fn Window.new(height: Size, row_size: Size) -> Window {
   require height >= 1
@@ -47,12 +52,13 @@ pub fn Window.new(height: Size, row_size: Size) -> Window {
   proved require row_size > 0
   claim result.height == height
 
-  Window {
-    height,
-    slots: List.filled(height * row_size, u8(0)),
-    next_slot: 0,
-    block_so_far: List.filled(row_size, u8(0xff)),
-  }
+  Window { height, slots: [], next_slot: 0, block_so_far: List.filled(row_size, u8(0xff)) }
+}
+
+fn Window.make_slots(edit self) {
+  claim @has_slots()
+
+  if @slots.is_empty() { @slots = List.filled(@height * @block_so_far.size, u8(0)) }
 }
 
 // Takes in `row`, and writes to `columns` the dots that are black in every row of the window.
@@ -65,6 +71,8 @@ pub simd fn Window.push(edit self, row: [u8], edit columns: [u8]) -> Bool {
   claim result == (columns != old columns)
 
   simd512.enable()
+  @make_slots()
+  spec slots = @slots
   size = row.size
   at = @next_slot * size
   @next_slot += 1
@@ -74,7 +82,7 @@ pub simd fn Window.push(edit self, row: [u8], edit columns: [u8]) -> Bool {
     proof dots.row_is_slice(@slots, size, @next_slot)
     edit pair = @slots[at..at + 2 * size]
     has_changed = combine(row, edit pair[..size], edit @block_so_far, pair[size..], edit columns)
-    proof dots.one_row_edited(old @slots, @slots, size, @next_slot - 1)
+    proof dots.one_row_edited(slots, @slots, size, @next_slot - 1)
     return has_changed
   }
 
