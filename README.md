@@ -41,7 +41,8 @@ Only a finished job gets a total.
 
 **Standard output, a pipe or a device** gets each row as soon as it's finished, and keeps what it got.
 A page gets its line only once all of it has been written, so you can restart after the last page
-reported. A failed write ends the job with 2 at once, and a signal stops it at once.
+reported. A failed write ends the job at once, with 2, or with 141 if standard output's reader has
+gone. A signal stops it at once too.
 
 **An ordinary `--out` file** always holds all of its old contents or all of the new pages. The pages go
 to a hidden copy, and their lines come as they do. The last step of saving puts that copy in the
@@ -168,10 +169,14 @@ set of marked areas:
 - Rows that are read from a file are only used if its size and time are unchanged after that read.
 - If a page or a batch fails, or reading the input or saving the output reports a failure, the job
   gets no total and no warnings, and doesn't exit with 0.
+- On one core, a page gets no line if any of its writes reported a failure. A write to standard output
+  only succeeds once its bytes have left the program.
 - No input can crash the code that parses a page's header or a mark.
 - On several cores, the buffers for reading take at most 1 MB in all, and a batch has at most 512
   pages. On one, the filter leaves at most two rims of rows waiting in the input's buffer. Neither
   limit counts the filter's own working rows.
+- On one core, the window among those working rows never has room for more rows than the page has had
+  so far, whatever its header says.
 
 ## Where the proofs stop
 - On one core, they start from a page's width and height, and the bytes that were read for it. They
@@ -203,6 +208,9 @@ set of marked areas:
 - That the pages are never written to the input file.
 - That rows come out as they go in.
 - That a pipe or a device that `--out` names gets the same bytes as standard output, as promptly.
+- That each output is given the right kind of write, so that a reported page has really been written
+  whole, and that a failed write ends the job without waiting for input.
+- That the input's buffer only grows as bytes come, and that the other working rows wait for a whole row.
 - That a header that's damaged or cut short is refused, and which exit code a failure gets.
 - That an `--out` file is all or nothing through a kill, a power loss or a failing disk, and telling
   an ordinary file from a pipe or a device.

@@ -208,7 +208,7 @@ fn filter_page(
       )
   }
 
-  // The window isn't made until a row has really come, so a false width can't use up the memory.
+  // The filter isn't made until a row has really come, so a false width can't use up the memory.
   if not input.fill(packing.byte_count(header.width)) { fail Damage.cut_short }
   var filter = Filter(header.width, header.height, style)
 
