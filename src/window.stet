@@ -102,8 +102,12 @@ pub simd fn Window.push(edit self, row: [u8], edit columns: [u8]) -> Bool {
 
     spec earlier = @slots
     proof dots.row_is_slice(@slots, size, slot)
+    proof dots.row_is_slice(@slots, size, slot + 1)
     edit pair = @slots[slot * size..(slot + 2) * size]
+    prove pair[..size] == @rows[block_start + slot]
+    prove is_combined(pair[size..], @rows, block_start + slot + 1, @rows.size)
     intersect(edit pair[..size], pair[size..])
+    prove is_combined(pair[..size], @rows, block_start + slot, @rows.size)
     proof dots.one_row_edited(earlier, @slots, size, slot)
     prove is_combined(@slots[slot * size..(slot + 1) * size], @rows, block_start + slot, @rows.size)
   }
