@@ -281,9 +281,7 @@ fn Filter.hollow(edit self, edit rows: [u8], top: Size) {
   (rim, size) = (@style.rim, @row_size())
   prove size == row_size_of(@width)
   proof if @finder is none {
-    prove every y in @finished..@taken { spared_in_row(@page, y, @style) == 0 } by {
-      small_page_is_kept(@page, @width, y, @style)
-    }
+    prove every y in @finished..@taken { spared_in_row(@page, y, @style) == 0 }
   }
 
   edit finder = @finder else return
@@ -325,6 +323,7 @@ fn Filter.hollow(edit self, edit rows: [u8], top: Size) {
       (middle, bottom) = (rows.chunk(at + rim / 2, size), rows.chunk(at + rim, size))
       if not finder.could_share_square(rows.chunk(at, size), middle, bottom) {
         prove every near in y..y + rim + 1 { is_ruled_out(@page, near, rim, size) } by {
+          // This is why three rows are enough.
           three_rows_rule_out(@page, y, near, rim, size)
         }
 

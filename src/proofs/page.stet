@@ -93,14 +93,6 @@ proof fn bottom_is_kept(page: [List<u8>], y: Int, style: Style) {
   claim is_hollowed_row(page[y], page, y, style) and spared_in_row(page, y, style) == 0
 }
 
-proof fn small_page_is_kept(page: [List<u8>], width: Int, y: Int, style: Style) {
-  require 0 <= y < page.size, fits_width(page, width), 2 * style.rim + 1 > min(width, page.size)
-
-  claim is_hollowed_row(page[y], page, y, style) and spared_in_row(page, y, style) == 0
-
-  shallow_is_kept(page, y, style)
-}
-
 proof fn shallow_is_kept(page: [List<u8>], y: Int, style: Style) {
   require 0 <= y < page.size, every x in 0..8 * page[y].size { not is_deep(page, x, y, style.rim) }
 
