@@ -495,6 +495,79 @@ test "comments, space between pages and spare bits are dropped" with scenarios {
   })
 }
 
+test "a dash names standard input or standard output" with scenarios {
+  with_tool(() => {
+    outcome = run_command("-r 1 -p half -o - -", input: block(4))
+    expect outcome.exit_code == 0 and outcome.stdout == narrow_page("\u{7f}Uk\u{7f}")
+    expect outcome.stderr.ends_with("total for 1 page: saved 5 of 28 black dots (17.8%)\n")
+  })
+}
+
+test "the pattern starts again on each page" with scenarios {
+  stderr = """
+    page 1: saved 17 of 42 black dots (40.4%)
+    page 2: saved 17 of 42 black dots (40.4%)
+    total for 2 pages: saved 34 of 84 black dots (40.4%)
+
+    """
+  with_tool(() => {
+    expect run_command("--rim 1 --pattern eighth", input: block(6).repeat(2))
+      == CommandResult { stdout: narrow_page("\u{7f}AcAI\u{7f}").repeat(2), stderr }
+  })
+}
+
+test "a stroke of two rims is untouched, and one that's a dot thicker isn't" with scenarios {
+  (thin, thick) = (narrow_page("<<<<<"), narrow_page(">>>>>"))
+  stderr = """
+    page 1: saved 0 of 20 black dots (0.0%)
+    page 2: saved 1 of 25 black dots (4.0%)
+    total for 2 pages: saved 1 of 45 black dots (2.2%)
+
+    """
+  with_tool(() => {
+    expect run_command("--rim 2 --pattern blank", input: thin + thick)
+      == CommandResult { stdout: thin + narrow_page(">>6>>"), stderr }
+  })
+}
+
+test "a single white dot keeps a border" with scenarios {
+  input = narrow_page("\u{7f}\u{7f}\u{7f}w\u{7f}\u{7f}\u{7f}")
+  with_tool(() => {
+    outcome = run_command("--rim 1 --pattern blank", input: input)
+    expect outcome.exit_code == 0 and outcome.stdout == narrow_page("\u{7f}A]U]A\u{7f}")
+    expect outcome.stderr.ends_with("total for 1 page: saved 16 of 48 black dots (33.3%)\n")
+  })
+}
+
+test "a comment counts as one space, and white space may surround the pages" with scenarios {
+  input = " \nP4#a\n8\t3#b\n\u{7f}\u{7f}\u{7f}\n\nP4 8 1 U\n"
+  with_tool(() => {
+    outcome = run_command("--rim 1 --pattern blank", input: input)
+    expect outcome.exit_code == 0
+    expect outcome.stdout == narrow_page("\u{7f}A\u{7f}") + narrow_page("U")
+    expect outcome.stderr.ends_with("total for 2 pages: saved 5 of 25 black dots (20.0%)\n")
+  })
+}
+
+test "the LF of a header's CR LF is a row, and the byte that's left over is damage" with scenarios {
+  stderr = """
+    page 1: saved 0 of 6 black dots (0.0%)
+    hollow: page 2: this isn't a binary PBM page, which starts with P4
+
+    """
+  with_tool(() => {
+    expect run_command("", input: "P4\r\n8 2\r\nUU")
+      == CommandResult { exit_code: 1, stdout: narrow_page("\nU"), stderr }
+  })
+}
+
+test "input with no pages is damage, even with --skip-blank" with scenarios {
+  with_tool(() => {
+    expect run_command("--skip-blank", input: " \n")
+      == CommandResult { exit_code: 1, stderr: "hollow: page 1: the input is empty\n" }
+  })
+}
+
 test "rows come out while the input is still open" with scenarios {
   page = solid(16, 40)
   input = page.pbm()
