@@ -8,14 +8,15 @@ import cores
 import io
 import tasks
 import ./dots { is_blank }
-import ./input { has_changed, piece_size, stat_stream }
-import ./marks { JobStyle }
+import ./file_info { has_changed, stat_stream }
+import ./input { piece_size }
 import ./output
 import ./packing
 import ./page { Filter, Tally }
 import ./pbm { Header, HeaderParser }
 import ./report
 import ./rules { Sheet }
+import ./style { JobStyle }
 
 // Each core needs a buffer, and the memory's speed soon limits what another one adds.
 const max_cores = 4
@@ -226,7 +227,7 @@ fn print_rows(band: Band, rows: [u8], is_held: Bool) {
     io.printed() is some(printed) and band.prints(rows, is_held, printed)
   }
 
-  if is_held and output.is_white(rows) { return }
+  if is_held and packing.is_white(rows) { return }
 
   if is_held { print_top(band.page.header, band.top * band.page.row_size()) }
   io.with_stdout(write => {

@@ -2,6 +2,7 @@
 // An io.Reader stops at 64 KB a piece, and only lets its bytes be read.
 
 import io
+import ./file_info { has_changed, stat_stream }
 import ./stop { Watch }
 
 // This is as much as a pipe holds, and it fits in a core's own cache.
@@ -45,11 +46,6 @@ pub fn Input.open(path: Path?, buffer_size: Size = piece_size) -> Input {
 
 fn stat_input(file: io.File?) -> io.Stat? {
   if file is some(opened) { opened.stat() } else { stat_stream("/dev/stdin") }
-}
-
-// Not every system lets a standard stream be looked at by its name.
-pub fn stat_stream(name: Path) -> io.Stat? {
-  io.stat(name) catch _ { none }
 }
 
 // The files in /proc give 0 as their size, whatever they hold.
@@ -132,10 +128,6 @@ fn Input.fail_if_changed(self) {
   if was.kind is :file and stat_input(@file) is some(now) and has_changed(was, now) {
     fail io.Error { path: @file?.name else stdin_name, reason: :changed }
   }
-}
-
-pub fn has_changed(was: io.Stat, now: io.Stat) -> Bool {
-  now.size != was.size or now.modified != was.modified
 }
 
 fn Input.make_room(edit self, wanted: Size) {

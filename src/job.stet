@@ -6,13 +6,14 @@ import io
 import ./bands { Page, Plan }
 import ./dots { is_blank, row_size_of }
 import ./input { Input }
-import ./marks { JobStyle, Mark }
+import ./marks { Mark }
 import ./output { PageWriter }
 import ./packing
-import ./page { Filter, Style, Tally }
+import ./page { Filter, Tally }
 import ./pbm { Damage, Header, HeaderParser }
 import ./report
 import ./rules { Sheet }
+import ./style { JobStyle, Style }
 
 // One read can bring enough tiny pages to take seconds, so a job also asks between pages whether it
 // has been stopped. Asking for each one would slow them.
@@ -231,7 +232,7 @@ fn filter_page(
     if not input.fill(filter.bytes_needed()) {
       // A black dot counts even in a row that will never be finished. The filter has cleared the
       // spare bits of the whole rows, and a part of a row has none.
-      if not output.is_white(input.buffered()) { writer.release(write) }
+      if not packing.is_white(input.buffered()) { writer.release(write) }
       fail Damage.cut_short
     }
 

@@ -1,3 +1,5 @@
+import ./style { JobStyle }
+
 test parse_range {
   "3"           => PageRange { first: 3, last: 3, step: 1 }
   "3-3"         => PageRange { first: 3, last: 3, step: 1 }
@@ -64,7 +66,7 @@ test "a blank page is kept by --keep-pages, and not by a rectangle with the same
   given = keeps.filter_map(keep => keep.to_mark(26))
   expect given[0].area == given[1].area
 
-  style = marks.JobStyle { rim: 1, pattern: :blank, marks: given, skips_blank: true }
+  style = JobStyle { rim: 1, pattern: :blank, marks: given, skips_blank: true }
   expect [1, 2, 3, 4].filter(number => style.may_leave_out(number)) == [1, 3]
-  expect not marks.JobStyle { ..style, skips_blank: false }.may_leave_out(1)
+  expect not JobStyle { ..style, skips_blank: false }.may_leave_out(1)
 }

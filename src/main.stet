@@ -7,13 +7,15 @@ import cli
 import io
 import ./bands
 import ./destination
-import ./input { Input, stat_stream }
+import ./file_info { stat_stream }
+import ./input { Input }
 import ./job { BadPage, Totals }
 import ./keep { Dpi, Keep }
-import ./marks { JobStyle, Mark }
+import ./marks { Mark }
 import ./pattern { Pattern }
 import ./report
 import ./stop { Stopped }
+import ./style { JobStyle }
 import ./units { Dots }
 
 // Saves toner by hollowing out the heavy black areas of binary PBM pages.

@@ -3,7 +3,7 @@
 
 import io
 import ./dots { is_blank }
-import ./pattern { count_black }
+import ./packing
 import ./pbm { Header }
 
 const white_piece_size = 64 * 1024
@@ -38,7 +38,7 @@ pub fn PageWriter.add(edit self, rows: [u8], write: fn([u8]) fails io.Error) {
     @is_intact() and @rows == old @rows + rows and @is_held == (old @is_held and is_blank(rows))
   }
 
-  if @is_held and is_white(rows) {
+  if @is_held and packing.is_white(rows) {
     @white_size += rows.size
   } else {
     @release(write)
@@ -70,12 +70,6 @@ pub fn PageWriter.release(edit self, write: fn([u8]) fails io.Error) {
   }
 
   @is_held = false
-}
-
-pub fn is_white(bytes: [u8]) -> Bool {
-  claim result == is_blank(bytes)
-
-  count_black(bytes) == 0
 }
 
 // White bytes to write, again and again if `size` of them would take much memory.

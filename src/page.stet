@@ -8,16 +8,14 @@ import ./dots {
 }
 import ./interior { Finder, square_side }
 import ./mask { Area, Mask, is_drawn }
-import ./packing
-import ./pattern { Pattern, count_black, lighten, lighten_unmarked, spared_dots }
+import ./packing { count_black }
+import ./pattern { Pattern, lighten, lighten_unmarked, spared_dots }
 import ./rules {
   Sheet, is_deep, is_hollowed, is_hollowed_row, is_in_pattern, is_marked, is_spared, spared_in_row,
   spared_in_rows,
 }
+import ./style { Style }
 import ./units { Dots }
-
-// What to do to one page. The dots in `areas` are marked, and stay as they are.
-pub data Style { rim: Dots, pattern: Pattern, areas: List<Area> = [] }
 
 // How many black dots came in, how many of those were removed, and how many more would have been if
 // they weren't marked.

@@ -74,48 +74,3 @@ pub spec fn spared_dots(row: [u8], interior: [u8], marked: [u8], kept: u8) -> [u
 
   range_list(0, row.size).map(i => row[i] & interior[i] & marked[i] & ~kept)
 }
-
-pub simd fn count_black(row: [u8]) -> Int {
-  claim result == black_dots(row)
-
-  simd512.enable()
-  words = row.size / 8
-  var count = 0
-  for i in 0..words {
-    invariant count == black_dots(row[..8 * i])
-
-    proof word_has_its_bytes_dots(row, 8 * i)
-    count += row.load_le64(8 * i).count_ones()
-  }
-
-  for i in 8 * words..row.size {
-    invariant count == black_dots(row[..i])
-
-    count += row[i].count_ones()
-  }
-
-  count
-}
-
-proof fn word_has_its_bytes_dots(row: [u8], at: Size) {
-  require at + 8 <= row.size
-
-  claim black_dots(row[..at + 8]) == black_dots(row[..at]) + row.load_le64(at).count_ones()
-
-  word = row.load_le64(at)
-  prove word.count_ones()
-    == byte_of(word, 0).count_ones()
-      + byte_of(word, 1).count_ones()
-      + byte_of(word, 2).count_ones()
-      + byte_of(word, 3).count_ones()
-      + byte_of(word, 4).count_ones()
-      + byte_of(word, 5).count_ones()
-      + byte_of(word, 6).count_ones()
-      + byte_of(word, 7).count_ones() by bits
-}
-
-spec fn byte_of(word: u64, k: Int) -> u8 {
-  require 0 <= k < 8
-
-  u8.wrap(word >> (8 * k))
-}

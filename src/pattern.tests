@@ -1,3 +1,5 @@
+import ./packing { count_black }
+
 test "each pattern keeps the share of dots that its name says" {
   shares =
     Pattern.all.map(pattern => { count_black(List.filled_by(4, y => pattern.kept_in_row(y))) })

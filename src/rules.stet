@@ -6,8 +6,8 @@ import ./dots {
   black_dots, black_in_rows, has_dot, is_black, is_blank, page_of, row_size_of, rows_of,
 }
 import ./mask { Area }
-import ./page { Style }
 import ./pattern { Pattern }
+import ./style { Style }
 
 // Whether a dot is black, and has no white within the rim distance. A diagonal step counts as one.
 pub spec fn is_deep(page: [List<u8>], x: Int, y: Int, rim: Int) -> Bool {
