@@ -144,8 +144,8 @@ fn print_band(file: io.File, original: io.Stat, band: Band, style: JobStyle, edi
   claim never uses files except [files.read]
   claim every contents: List<u8> {
     if succeeds and io.holds(file.name, contents) and band.page.end() <= contents.size {
-      io.printed() is some(printed) and any print_rows(_, rows, is_held) returned _ {
-        band.prints(rows, is_held, printed)
+      io.printed() is some(printed) and any print_rows(_, rows, is_held_back) returned _ {
+        band.prints(rows, is_held_back, printed)
           and any Turns.count(counted, tally) returned _ {
             counted == band
               and band.page.sheet(contents).yields(
@@ -163,8 +163,8 @@ fn print_band(file: io.File, original: io.Stat, band: Band, style: JobStyle, edi
   }
 
   // Its page is held back just if it may be left out, and is white so far.
-  claim before print_rows(_, _, is_held) {
-    is_held
+  claim before print_rows(_, _, is_held_back) {
+    is_held_back
       == (style.may_leave_out(band.page.number) and last Turns.is_white_above(band) returned true)
   }
 
@@ -184,8 +184,8 @@ fn print_band(file: io.File, original: io.Stat, band: Band, style: JobStyle, edi
   page_style = style.for_page(page.number)
   may_leave_out = style.may_leave_out(page.number)
   var filter = Filter.for_band(header.width, header.height, page_style, band.top, band.bottom)
-  edit bytes = buffer[..(filter.input_end() - filter.first_held()) * page.row_size()]
-  count = file.read_at(page.start + filter.first_held() * page.row_size(), edit bytes)
+  edit bytes = buffer[..(filter.input_end() - filter.first_needed()) * page.row_size()]
+  count = file.read_at(page.start + filter.first_needed() * page.row_size(), edit bytes)
   if count < bytes.size or has_changed(original, file.stat()) { fail file.error(:changed) }
 
   spec var hollowed = List<u8>()
@@ -206,8 +206,8 @@ fn print_band(file: io.File, original: io.Stat, band: Band, style: JobStyle, edi
     }
   }
 
-  prove io.printed() is some(printed) and any print_rows(_, rows, is_held) returned _ {
-    rows == hollowed and band.prints(rows, is_held, printed)
+  prove io.printed() is some(printed) and any print_rows(_, rows, is_held_back) returned _ {
+    rows == hollowed and band.prints(rows, is_held_back, printed)
   }
 
   page_tally = Turns.count(band, filter.tally)
@@ -220,28 +220,28 @@ fn print_band(file: io.File, original: io.Stat, band: Band, style: JobStyle, edi
   Turns.end_turn()
 }
 
-// `is_held` says that the page may yet be left out, so none of it has been printed. Then the first
-// band with a black dot also prints all that's above it.
-fn print_rows(band: Band, rows: [u8], is_held: Bool) {
+// `is_held_back` says that the page may yet be left out, so none of it has been printed. Then the
+// first band with a black dot also prints all that's above it.
+fn print_rows(band: Band, rows: [u8], is_held_back: Bool) {
   claim if succeeds {
-    io.printed() is some(printed) and band.prints(rows, is_held, printed)
+    io.printed() is some(printed) and band.prints(rows, is_held_back, printed)
   }
 
-  if is_held and packing.is_white(rows) { return }
+  if is_held_back and packing.is_white(rows) { return }
 
-  if is_held { print_top(band.page.header, band.top * band.page.row_size()) }
+  if is_held_back { print_top(band.page.header, band.top * band.page.row_size()) }
   io.with_stdout(write => {
-    if band.top == 0 and not is_held { write(band.page.header.text()) }
+    if band.top == 0 and not is_held_back { write(band.page.header.text()) }
     write(rows)
   })
 }
 
 // Whether `printed` is all that's owed for a band that became these rows.
-spec fn Band.prints(self, rows: [u8], is_held: Bool, printed: [u8]) -> Bool {
+spec fn Band.prints(self, rows: [u8], is_held_back: Bool, printed: [u8]) -> Bool {
   opaque
 
-  if is_held and is_blank(rows) { return printed.is_empty() }
-  if not is_held and @top > 0 { return printed == rows }
+  if is_held_back and is_blank(rows) { return printed.is_empty() }
+  if not is_held_back and @top > 0 { return printed == rows }
   printed == @page.header.text().bytes + white_bytes(@top * @page.row_size()) + rows
 }
 

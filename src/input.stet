@@ -135,15 +135,15 @@ fn Input.make_room(edit self, wanted: Size) {
   claim @buffer.size <= max(old @buffer.size, max(@buffer_size, wanted + wanted / 4))
 
   // Bytes are moved to the front when that's cheap for the room that it makes, or is needed.
-  held = @end - @start
-  if @start > 0 and (held <= @start or @end == @buffer.size) {
-    @buffer.copy_items(@start, 0, held)
-    (@start, @end) = (0, held)
+  waiting = @end - @start
+  if @start > 0 and (waiting <= @start or @end == @buffer.size) {
+    @buffer.copy_items(@start, 0, waiting)
+    (@start, @end) = (0, waiting)
   }
 
   // The buffer only grows as bytes really come, so a false header can't use up the memory.
   usual = if @buffer.is_empty() { min(first_piece_size, @buffer_size) } else { @buffer_size }
-  roomy = max(usual, min(wanted + wanted / 4, 2 * held))
+  roomy = max(usual, min(wanted + wanted / 4, 2 * waiting))
   if roomy > @buffer.size { @buffer.grow_to(roomy, 0) }
 }
 

@@ -170,8 +170,8 @@ fn write_page(
   tally = filter_page(edit input, header, page_style, may_leave_out, write, edit writer)
   totals.count_page(header)
   totals.tally.add(tally)
-  if writer.is_held { totals.left_out += 1 }
-  io.print_error(report.page_line(totals.pages, writer.is_held, tally, style.has_marks()))
+  if writer.is_held_back { totals.left_out += 1 }
+  io.print_error(report.page_line(totals.pages, writer.is_held_back, tally, style.has_marks()))
 }
 
 fn filter_page(
@@ -182,13 +182,13 @@ fn filter_page(
   write: fn([u8]) fails io.Error,
   edit writer: PageWriter,
 ) -> Tally {
-  proved require writer.header == header and writer.is_held and writer.rows.is_empty()
+  proved require writer.header == header and writer.is_held_back and writer.rows.is_empty()
   proved require writer.is_intact()
   claim if succeeds { Input.fill never failed }
   claim if succeeds { output.pass_on never failed }
 
   // The page is left out just if it may be, and has no black dot.
-  claim if succeeds { writer.is_held == (may_leave_out and result.black == 0) }
+  claim if succeeds { writer.is_held_back == (may_leave_out and result.black == 0) }
 
   // It takes exactly one page's bytes from the input. It writes the header and what that page
   // becomes, or nothing if it's left out, and returns their tally.
@@ -197,7 +197,8 @@ fn filter_page(
     size = header.height * row_size_of(header.width)
     size <= stream.size
       and input.buffered() == stream[size..]
-      and writer.written == (if writer.is_held { [] } else { header.text().bytes + writer.rows })
+      and writer.written
+        == (if writer.is_held_back { [] } else { header.text().bytes + writer.rows })
       and Sheet { width: header.width, height: header.height, bytes: stream[..size] }.yields(
         0,
         header.height,
@@ -221,8 +222,8 @@ fn filter_page(
     invariant (filter.width, filter.height, filter.style, filter.end)
       == (header.width, header.height, style, header.height)
     invariant filter.first_row == 0 and writer.header == header and writer.is_intact()
-    invariant writer.is_held == (may_leave_out and is_blank(writer.rows))
-    invariant stream == filter.input + input.buffered()[filter.held_size()..]
+    invariant writer.is_held_back == (may_leave_out and is_blank(writer.rows))
+    invariant stream == filter.input + input.buffered()[filter.waiting_size()..]
     invariant if filter.is_done() {
       filter.input.size == header.height * row_size_of(header.width)
     }

@@ -575,7 +575,7 @@ test "rows come out while the input is still open" with scenarios {
   with_tool(() => {
     process = start_command("-r 3")
 
-    // Ten and a half rows are held back, and three whole rows wait for them.
+    // Ten and a half rows are still to come, and three whole rows wait for them.
     process.type_bytes(input[..input.size - 21])
     expect becomes_true(1s, () => process.stdout_bytes() == expected[..expected.size - 28])
     process.type_bytes(input[input.size - 21..])

@@ -10,8 +10,8 @@ const white_piece_size = 64 * 1024
 
 pub type PageWriter {
   pub readonly header: Header,
-  pub readonly is_held: Bool = true,  // Whether nothing has been written, not even the header.
-  white_size: Int = 0,                // How many bytes of rows came while it was held.
+  pub readonly is_held_back: Bool = true,  // Whether nothing has been written, not even the header.
+  white_size: Int = 0,                     // How many bytes of rows came while it was held back.
 
   pub readonly rows: ProofOnly<List<u8>> = proof_only([]),  // All that have been added.
   pub readonly written: ProofOnly<List<u8>> = proof_only([]),
@@ -20,7 +20,7 @@ pub type PageWriter {
 // Only white rows are held back, and once anything has been written, everything has. That's true
 // until a write fails.
 pub spec fn PageWriter.is_intact(self) -> Bool {
-  if @is_held {
+  if @is_held_back {
     @written.is_empty() and is_blank(@rows) and @rows.size == @white_size
   } else {
     @written == @header.text().bytes + @rows
@@ -35,10 +35,12 @@ pub fn PageWriter.add(edit self, rows: [u8], write: fn([u8]) fails io.Error) {
 
   claim @header == old @header
   claim if succeeds {
-    @is_intact() and @rows == old @rows + rows and @is_held == (old @is_held and is_blank(rows))
+    @is_intact()
+      and @rows == old @rows + rows
+      and @is_held_back == (old @is_held_back and is_blank(rows))
   }
 
-  if @is_held and packing.is_white(rows) {
+  if @is_held_back and packing.is_white(rows) {
     @white_size += rows.size
   } else {
     @release(write)
@@ -53,10 +55,10 @@ pub fn PageWriter.release(edit self, write: fn([u8]) fails io.Error) {
   proved require @is_intact()
 
   claim @header == old @header and @rows == old @rows
-  claim if succeeds { @is_intact() and not @is_held }
+  claim if succeeds { @is_intact() and not @is_held_back }
   claim if succeeds { pass_on never failed }
 
-  if not @is_held { return }
+  if not @is_held_back { return }
 
   pass_on(@header.text(), write, edit @written)
   white = white_piece(@white_size)
@@ -69,7 +71,7 @@ pub fn PageWriter.release(edit self, write: fn([u8]) fails io.Error) {
     done += size
   }
 
-  @is_held = false
+  @is_held_back = false
 }
 
 // White bytes to write, again and again if `size` of them would take much memory.

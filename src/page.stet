@@ -61,7 +61,7 @@ pub type Filter {
   claim (@finder is none) == (2 * @style.rim + 1 > min(@width, @height))
   claim @mask.areas == @style.areas and @mask.row_size == row_size_of(@width)
   claim @finished <= @end <= @height
-  claim @first_row <= @first_held() <= @taken <= @input_end()
+  claim @first_row <= @first_needed() <= @taken <= @input_end()
   claim @finished < @end or @taken == @input_end()
   claim @page.size == @taken and is_record_of(@page, @first_row, @input, @width)
 
@@ -77,13 +77,13 @@ pub spec fn Filter.has_read(self, sheet: Sheet) -> Bool {
 }
 
 // How many bytes it has taken and isn't done with.
-pub spec fn Filter.held_size(self) -> Int {
-  if @is_done() { 0 } else { (@taken - @first_held()) * row_size_of(@width) }
+pub spec fn Filter.waiting_size(self) -> Int {
+  if @is_done() { 0 } else { (@taken - @first_needed()) * row_size_of(@width) }
 }
 
 // Whether `bytes` begin with those, as it left them.
 pub spec fn Filter.can_resume(self, bytes: [u8]) -> Bool {
-  0 <= @held_size() <= bytes.size and @is_holding(bytes[..@held_size()])
+  0 <= @waiting_size() <= bytes.size and @has_waiting(bytes[..@waiting_size()])
 }
 
 pub fn Filter.new(width: Dots, height: Dots, style: Style) -> Filter {
@@ -93,7 +93,7 @@ pub fn Filter.new(width: Dots, height: Dots, style: Style) -> Filter {
 }
 
 // Filters only the rows from `top` up to `bottom`. It also has to be given the rows that decide
-// them, from `first_held` on.
+// them, from `first_needed` on.
 pub fn Filter.for_band(width: Dots, height: Dots, style: Style, top: Size, bottom: Size) -> Filter {
   require top < bottom <= height
 
@@ -129,16 +129,16 @@ pub spec fn Filter.is_new(
 ) -> Bool {
   (@width, @height, @style, @finished, @end) == (width, height, style, top, bottom)
     and @tally == Tally {}
-    and @first_row == @first_held()
+    and @first_row == @first_needed()
     and @input.is_empty()
-    and @held_size() == 0
+    and @waiting_size() == 0
     and @can_resume([])
 }
 
 pub fn Filter.is_done(self) -> Bool { @finished == @end }
 
-// How many bytes `push` needs: the rows that are still held, and one more.
-pub fn Filter.bytes_needed(self) -> Size { (@taken + 1 - @first_held()) * @row_size() }
+// How many bytes `push` needs: the rows that are still waiting, and one more.
+pub fn Filter.bytes_needed(self) -> Size { (@taken + 1 - @first_needed()) * @row_size() }
 
 // Takes the page's whole rows from `bytes`, and passes `emit` those that are now finished. Returns
 // how many bytes it's done with. The next call's have to begin with the rest, as this one left
@@ -178,37 +178,43 @@ fn Filter.advance(edit self, edit bytes: [u8]) -> Step {
     }
   }
 
-  // It takes the bytes that follow those that it held, and leaves the rest alone.
-  claim result.end == result.used + @held_size()
-  claim (old self).held_size() <= result.end <= bytes.size and bytes.size == old bytes.size
-  claim @input == old @input + (old bytes)[(old self).held_size()..result.end]
+  // It takes the bytes that follow those that were waiting, and leaves the rest alone.
+  claim result.end == result.used + @waiting_size()
+  claim (old self).waiting_size() <= result.end <= bytes.size and bytes.size == old bytes.size
+  claim @input == old @input + (old bytes)[(old self).waiting_size()..result.end]
   claim bytes[result.end..] == (old bytes)[result.end..]
   claim @is_done() or @can_resume(bytes[result.used..])
   claim if @is_done() {
     @input.size == (@input_end() - @first_row) * row_size_of(@width)
   }
 
-  // It never holds more than two rims of rows.
-  claim @held_size() <= 2 * @style.rim * row_size_of(@width)
+  // It never leaves more than two rims of rows waiting.
+  claim @waiting_size() <= 2 * @style.rim * row_size_of(@width)
 
   // If it's given all that it needs, it finishes.
-  claim if bytes.size >= (@input_end() - (old self).first_held()) * row_size_of(@width) {
+  claim if bytes.size >= (@input_end() - (old self).first_needed()) * row_size_of(@width) {
     @is_done()
   }
 
   size = @row_size()
-  top = @first_held()
+  top = @first_needed()
   taken = min(top + bytes.size / size, @input_end())
-  spec held = bytes[..(@taken - top) * size]
+  spec waiting = bytes[..(@taken - top) * size]
   prove size == row_size_of(@width) and @taken <= taken
-  prove @is_in_step(rows_of(held, size), top, @finished)
+  prove @is_in_step(rows_of(waiting, size), top, @finished)
 
   edit rows = bytes[..(taken - top) * size]
   spec arrived = rows[(@taken - top) * size..]
   packing.clear_spare_bits(edit rows[(@taken - top) * size..], @width)
   spec cleared = rows
-  proof dots.rows_of_join(held, rows[(@taken - top) * size..], size, @taken - top, taken - @taken)
-  prove rows_of(cleared, size) == rows_of(held, size) + page_of(arrived, @width)
+  proof dots.rows_of_join(
+    waiting,
+    rows[(@taken - top) * size..],
+    size,
+    @taken - top,
+    taken - @taken,
+  )
+  prove rows_of(cleared, size) == rows_of(waiting, size) + page_of(arrived, @width)
   proof more_is_recorded(@page, @first_row, @input, @width, arrived, taken - @taken)
 
   // The last row finishes all the rest.
@@ -244,8 +250,8 @@ fn Filter.advance(edit self, edit bytes: [u8]) -> Step {
 
   spec hollowed = self
   @finished = finished
-  proof if finished < @end { holds_the_rest(hollowed, self, rows) }
-  used = if @is_done() { rows.size } else { (@first_held() - top) * size }
+  proof if finished < @end { the_rest_waits(hollowed, self, rows) }
+  used = if @is_done() { rows.size } else { (@first_needed() - top) * size }
   Step { from, to, used, end: rows.size }
 }
 
@@ -256,14 +262,14 @@ fn Filter.delay(self) -> Size {
   if @finder is none { 0 } else { @style.rim }
 }
 
-// The rows that it still needs are those from `first_held` up to `input_end`.
-pub fn Filter.first_held(self) -> Size { max(@finished - @delay(), 0) }
+// The rows that it still needs are those from `first_needed` up to `input_end`.
+pub fn Filter.first_needed(self) -> Size { max(@finished - @delay(), 0) }
 pub fn Filter.input_end(self) -> Size { min(@end + @delay(), @height) }
 
 // Hollows each row that has a rim of rows below it. `rows` begins with the page's row `top`.
 fn Filter.hollow(edit self, edit rows: [u8], top: Size) {
   spec source = rows_of(old rows, row_size_of(old @width))
-  proved require top == @first_held() and rows.size == (@taken - top) * row_size_of(@width)
+  proved require top == @first_needed() and rows.size == (@taken - top) * row_size_of(@width)
   proved require @is_in_step(source, top, @finished) and fits_width(@page, @width)
 
   // The rows that were finished are left alone, and the rest are right if the page ends here.

@@ -195,7 +195,7 @@ test "bands that are filtered apart make up the model's page" (
     bottom = min(top + band_height, page.height)
     var filter = Filter.for_band(page.width, page.height, style, top, bottom)
     var bytes = List<u8>()
-    for y in filter.first_held()..filter.input_end() { bytes.append(page.packed_row(y)) }
+    for y in filter.first_needed()..filter.input_end() { bytes.append(page.packed_row(y)) }
 
     _ = filter.push(edit bytes, rows => output.extend(rows))
     tally.add(filter.tally)

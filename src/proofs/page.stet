@@ -161,10 +161,10 @@ proof fn lightened_is_hollowed(
   }
 }
 
-spec fn Filter.is_holding(self, held: [u8]) -> Bool {
+spec fn Filter.has_waiting(self, waiting: [u8]) -> Bool {
   opaque
 
-  @is_in_step(rows_of(held, row_size_of(@width)), @first_held(), @finished)
+  @is_in_step(rows_of(waiting, row_size_of(@width)), @first_needed(), @finished)
 }
 
 // Whether `page` is `first_row` empty rows, and then the rows of `input`.
@@ -256,8 +256,8 @@ proof fn rows_are_final(filter: Filter, sheet: Sheet, bottom: Int, output: [u8])
 }
 
 // `before` is `after`, but for the rows that have just been finished.
-proof fn holds_the_rest(before: Filter, after: Filter, rows: [u8]) {
-  spec top = before.first_held()
+proof fn the_rest_waits(before: Filter, after: Filter, rows: [u8]) {
+  spec top = before.first_needed()
   spec size = row_size_of(before.width)
 
   require identical(after, Filter { ..before, finished: after.finished })
@@ -269,8 +269,8 @@ proof fn holds_the_rest(before: Filter, after: Filter, rows: [u8]) {
     max(before.taken - before.style.rim, before.finished),
   )
 
-  claim 0 <= (after.first_held() - top) * size <= rows.size
-  claim after.is_holding(rows[(after.first_held() - top) * size..])
+  claim 0 <= (after.first_needed() - top) * size <= rows.size
+  claim after.has_waiting(rows[(after.first_needed() - top) * size..])
 
-  dots.rows_of_slice(rows, size, after.first_held() - top, before.taken - top)
+  dots.rows_of_slice(rows, size, after.first_needed() - top, before.taken - top)
 }
