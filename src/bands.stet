@@ -7,7 +7,8 @@
 import cores
 import io
 import tasks
-import ./dots { is_blank }
+import ./destination
+import ./dots { is_blank, white_bytes }
 import ./file_info { has_changed, stat_stream }
 import ./input { piece_size }
 import ./output
@@ -229,11 +230,11 @@ fn print_rows(band: Band, rows: [u8], is_held_back: Bool) {
 
   if is_held_back and packing.is_white(rows) { return }
 
-  if is_held_back { print_top(band.page.header, band.top * band.page.row_size()) }
-  io.with_stdout(write => {
-    if band.top == 0 and not is_held_back { write(band.page.header.text()) }
-    write(rows)
-  })
+  if is_held_back or band.top == 0 {
+    _ = output.write_top(band.page.header, band.top * band.page.row_size(), destination.print)
+  }
+
+  destination.print(rows)
 }
 
 // Whether `printed` is all that's owed for a band that became these rows.
@@ -261,28 +262,6 @@ pub proof fn bands_add_up(band: Band, may_leave_out: Bool, above: [u8], rows: [u
 
   claim band.page.printed(above, may_leave_out) + printed
     == band.page.printed(above + rows, may_leave_out)
-}
-
-spec fn white_bytes(size: Int) -> [u8] { range_list(0, size).map(_ => u8(0)) }
-
-// Prints a page's header, and then `white_size` bytes of white rows.
-fn print_top(header: Header, white_size: Int) {
-  require white_size >= 0
-
-  claim if succeeds {
-    io.printed() == header.text().bytes + white_bytes(white_size)
-  }
-
-  io.with_stdout(write => write(header.text()))
-  white = output.white_piece(white_size)
-  var done = 0
-  while done < white_size {
-    invariant 0 <= done <= white_size and io.printed() == header.text().bytes + white_bytes(done)
-
-    size = min(white_size - done, white.size)
-    io.with_stdout(write => write(white[..size]))
-    done += size
-  }
 }
 
 data Band { turn: Size, page: Page, top: Size, bottom: Size }

@@ -29,7 +29,7 @@ pub fn write_to<E>(out: Path?, fill: fn(fn([u8]) fails io.Error, Watch) fails E 
 }
 
 // Unlike io.write_stdout, this ends the program quietly if the reader has gone.
-fn print(bytes: [u8]) {
+pub fn print(bytes: [u8]) {
   // It only succeeds once the bytes have left the buffer.
   claim after Stdout.write(_) returned _ { Stdout.flush called }
   claim if succeeds { io.printed() == bytes and last Stdout.flush returned :done }

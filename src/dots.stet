@@ -19,6 +19,8 @@ pub spec fn is_blank(row: [u8]) -> Bool {
   every i in 0..row.size { row[i] == 0 }
 }
 
+pub spec fn white_bytes(size: Int) -> [u8] { range_list(0, size).map(_ => u8(0)) }
+
 // Cuts bytes into rows of `size` bytes each.
 pub spec fn rows_of(bytes: [u8], size: Int) -> [List<u8>] {
   opaque

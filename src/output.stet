@@ -2,10 +2,11 @@
 // those that are held back are only counted.
 
 import io
-import ./dots { is_blank }
+import ./dots { is_blank, white_bytes }
 import ./packing
 import ./pbm { Header }
 
+// A page may have gigabytes of white rows, so this many bytes are written again and again.
 const white_piece_size = 64 * 1024
 
 pub type PageWriter {
@@ -60,22 +61,35 @@ pub fn PageWriter.release(edit self, write: fn([u8]) fails io.Error) {
 
   if not @is_held_back { return }
 
-  pass_on(@header.text(), write, edit @written)
-  white = white_piece(@white_size)
-  var done = 0
-  while done < @white_size {
-    invariant 0 <= done <= @white_size and @written == @header.text().bytes + @rows[..done]
-
-    size = min(@white_size - done, white.size)
-    pass_on(white[..size], write, edit @written)
-    done += size
-  }
-
+  @written = write_top(@header, @white_size, write)
   @is_held_back = false
 }
 
-// White bytes to write, again and again if `size` of them would take much memory.
-pub fn white_piece(size: Int) -> List<u8> { List.filled(min(size, white_piece_size), u8(0)) }
+// Begins a page with its header and `white_size` bytes of white rows. Returns what it wrote.
+pub fn write_top(
+  header: Header,
+  white_size: Int,
+  write: fn([u8]) fails io.Error,
+) -> ProofOnly<List<u8>> {
+  require white_size >= 0
+
+  var written: ProofOnly<List<u8>> = proof_only([])
+  pass_on(header.text(), write, edit written)
+  white = List.filled(min(white_size, white_piece_size), u8(0))
+  var done = 0
+  while done < white_size {
+    invariant 0 <= done <= white_size and written == header.text().bytes + white_bytes(done)
+
+    // A band's `write` prints, and its claims are about what's printed.
+    invariant Stdout.write never called or io.printed() == written
+
+    size = min(white_size - done, white.size)
+    pass_on(white[..size], write, edit written)
+    done += size
+  }
+
+  written
+}
 
 // A claim can't name the calls of `write`, so a page's bytes all go through here to be recorded.
 fn pass_on(bytes: [u8], write: fn([u8]) fails io.Error, edit written: ProofOnly<List<u8>>) {
