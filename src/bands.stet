@@ -7,13 +7,14 @@
 import cores
 import io
 import tasks
+import ./counts { Tally, Totals }
 import ./destination
 import ./dots { is_blank, white_bytes }
 import ./file_info { has_changed, stat_stream }
 import ./input { piece_size }
 import ./output
 import ./packing
-import ./page { Filter, Tally }
+import ./page { Filter }
 import ./pbm { Header, HeaderParser }
 import ./report
 import ./rules { Sheet }
@@ -104,11 +105,9 @@ fn page_after(page: Page, file: io.File) -> Page? {
   none
 }
 
-pub data BatchTotals { tally: Tally, left_out: Size }
-
 // Prints the pages and their lines of the report, and returns their totals. `original` is the file
 // as it was when the job began.
-pub fn Plan.print(self, file: io.File, original: io.Stat, pages: [Page]) -> BatchTotals {
+pub fn Plan.print(self, file: io.File, original: io.Stat, pages: [Page]) -> Totals {
   claim before print_band(_, was, _, style, buffer) {
     was == original and style == @style and buffer.size == @buffer_size
   }
@@ -121,7 +120,7 @@ pub fn Plan.print(self, file: io.File, original: io.Stat, pages: [Page]) -> Batc
       }
     })
 
-    Turns.total()
+    Turns.totals_so_far()
   }
 }
 
@@ -147,7 +146,7 @@ fn print_band(file: io.File, original: io.Stat, band: Band, style: JobStyle, edi
     if succeeds and io.holds(file.name, contents) and band.page.end() <= contents.size {
       io.printed() is some(printed) and any print_rows(_, rows, is_held_back) returned _ {
         band.prints(rows, is_held_back, printed)
-          and any Turns.count(counted, tally) returned _ {
+          and any Turns.count_band(counted, tally) returned _ {
             counted == band
               and band.page.sheet(contents).yields(
                 band.top,
@@ -169,16 +168,21 @@ fn print_band(file: io.File, original: io.Stat, band: Band, style: JobStyle, edi
       == (style.may_leave_out(band.page.number) and last Turns.is_white_above(band) returned true)
   }
 
-  claim Turns.count.calls.size <= 1
+  claim Turns.count_band.calls.size <= 1
 
   // A page's line has the sum of its bands' tallies, and only comes after the last of them.
   claim before report.page_line(number, is_left_out, tally, has_marks) {
     number == band.page.number
       and is_left_out == (style.may_leave_out(number) and tally.black == 0)
-      and Turns.count_left_out.calls.size == (if is_left_out { 1 } else { 0 })
       and has_marks == style.has_marks()
       and band.bottom == band.page.header.height
-      and last Turns.count returned tally
+      and last Turns.count_band returned tally
+  }
+
+  // That page is then counted once, as it was reported.
+  claim before Turns.count_page(totals) { last report.end_page returned totals }
+  claim if succeeds {
+    Turns.count_page.calls.size == (if band.bottom == band.page.header.height { 1 } else { 0 })
   }
 
   (page, header) = (band.page, band.page.header)
@@ -211,11 +215,9 @@ fn print_band(file: io.File, original: io.Stat, band: Band, style: JobStyle, edi
     rows == hollowed and band.prints(rows, is_held_back, printed)
   }
 
-  page_tally = Turns.count(band, filter.tally)
+  page_tally = Turns.count_band(band, filter.tally)
   if band.bottom == header.height {
-    is_left_out = may_leave_out and page_tally.black == 0
-    if is_left_out { Turns.count_left_out() }
-    io.print_error(report.page_line(page.number, is_left_out, page_tally, style.has_marks()))
+    Turns.count_page(report.end_page(page.number, page_tally, may_leave_out, style.has_marks()))
   }
 
   Turns.end_turn()
@@ -273,19 +275,18 @@ type Progress {
 
   bands_dealt: Size = 0,
   bands_printed: Size = 0,
-  page_tally: Tally = Tally {},
-  batch_tally: Tally = Tally {},
-  left_out: Size = 0,
+  page_tally: Tally = Tally {},  // Of the latest page's bands so far.
+  totals: Totals = Totals {},    // Of the pages that have ended.
 }
 
 locked port Turns = Progress {
   next_band,
   is_up,
   is_white_above,
-  count,
-  count_left_out,
+  count_band,
+  count_page,
   end_turn,
-  total,
+  totals_so_far,
 }
 
 const turns = tasks.Notify.new()
@@ -326,22 +327,24 @@ fn Progress.is_up(self, turn: Size) -> Bool { @bands_printed == turn }
 fn Progress.is_white_above(self, band: Band) -> Bool { band.top == 0 or @page_tally.black == 0 }
 
 // Adds the tally of the band whose turn it is, and returns its page's so far.
-fn Progress.count(edit self, band: Band, tally: Tally) -> Tally {
+fn Progress.count_band(edit self, band: Band, tally: Tally) -> Tally {
   claim result == @page_tally
     and result.is_sum_of(if band.top == 0 { Tally {} } else { old @page_tally }, tally)
-  claim @batch_tally.is_sum_of(old @batch_tally, tally)
 
   if band.top == 0 { @page_tally = Tally {} }
   @page_tally.add(tally)
-  @batch_tally.add(tally)
   @page_tally
 }
 
-fn Progress.count_left_out(edit self) { @left_out += 1 }
+fn Progress.count_page(edit self, page: Totals) {
+  claim @totals.tally.is_sum_of(old @totals.tally, page.tally)
+
+  @totals.add(page)
+}
 
 fn Progress.end_turn(edit self) {
   @bands_printed += 1
   turn_came(@bands_printed).wake_all()
 }
 
-fn Progress.total(self) -> BatchTotals { BatchTotals { tally: @batch_tally, left_out: @left_out } }
+fn Progress.totals_so_far(self) -> Totals { @totals }

@@ -4,12 +4,13 @@ part proofs/job
 
 import io
 import ./bands { Page, Plan }
+import ./counts { Tally, Totals }
 import ./dots { is_blank, row_size_of }
 import ./input { Input }
 import ./marks { Mark }
 import ./output { PageWriter }
 import ./packing
-import ./page { Filter, Tally }
+import ./page { Filter }
 import ./pbm { Damage, Header, HeaderParser }
 import ./report
 import ./rules { Sheet }
@@ -21,16 +22,13 @@ const pages_between_checks = 32
 
 pub data BadPage { number: Int, damage: Damage }
 
-pub data Totals {
-  pages: Int = 0,
-  left_out: Int = 0,  // How many of those weren't written.
-  tally: Tally = Tally {},
+// What the end of the report needs to know about the pages so far.
+pub data Summary {
+  totals: Totals = Totals {},
   unused: List<Mark> = [],  // The marks that are on none of those pages.
 }
 
-fn Totals.count_page(edit self, header: Header) {
-  number = @pages + 1
-  @pages = number
+fn Summary.use_marks_on(edit self, number: Int, header: Header) {
   @unused.retain(mark => not mark.is_on(number, header))
 }
 
@@ -41,27 +39,9 @@ pub fn filter_pages(
   style: JobStyle,
   sharing: Plan?,
   write: fn([u8]) fails io.Error,
-) -> Totals {
+) -> Summary {
   claim before write_page(_, _, used, _, _) { used == style }
-
-  // The total is the sum over all the pages and batches.
-  claim if succeeds {
-    result.tally.removed
-      == filter_page.calls.sum(call => call.result?.removed else 0)
-        + Plan.print.calls.sum(call => call.result?.tally.removed else 0)
-  }
-
-  claim if succeeds {
-    result.tally.black
-      == filter_page.calls.sum(call => call.result?.black else 0)
-        + Plan.print.calls.sum(call => call.result?.tally.black else 0)
-  }
-
-  claim if succeeds {
-    result.tally.spared
-      == filter_page.calls.sum(call => call.result?.spared else 0)
-        + Plan.print.calls.sum(call => call.result?.tally.spared else 0)
-  }
+  claim if succeeds { result.totals.tally.is_total_of(tallies_so_far()) }
 
   // The job only succeeds if every page did, and the input then ended between pages.
   claim if succeeds {
@@ -71,31 +51,29 @@ pub fn filter_pages(
   claim if succeeds { Input.fill never failed }
   claim if succeeds { output.pass_on never failed }
 
-  var totals = Totals { unused: style.marks }
+  var summary = Summary { unused: style.marks }
   {
     while read_header(edit input) is some(header) {
-      invariant totals.tally.removed
-        == filter_page.calls.sum(call => call.result?.removed else 0)
-          + Plan.print.calls.sum(call => call.result?.tally.removed else 0)
-      invariant totals.tally.black
-        == filter_page.calls.sum(call => call.result?.black else 0)
-          + Plan.print.calls.sum(call => call.result?.tally.black else 0)
-      invariant totals.tally.spared
-        == filter_page.calls.sum(call => call.result?.spared else 0)
-          + Plan.print.calls.sum(call => call.result?.tally.spared else 0)
+      invariant summary.totals.tally.is_total_of(tallies_so_far())
       invariant filter_page never failed and Plan.print never failed
 
-      if totals.pages % pages_between_checks == 0 { input.watch.fail_if_stopped() }
-      if sharing is some(plan) and print_batch(edit input, header, plan, edit totals) { continue }
-      write_page(edit input, header, style, write, edit totals)
+      if summary.totals.pages % pages_between_checks == 0 { input.watch.fail_if_stopped() }
+      if sharing is some(plan) and print_batch(edit input, header, plan, edit summary) { continue }
+      write_page(edit input, header, style, write, edit summary)
     }
 
-    if totals.pages == 0 { fail Damage.no_pages }
+    if summary.totals.pages == 0 { fail Damage.no_pages }
   } catch Damage(damage) {
-    fail BadPage { number: totals.pages + 1, damage }
+    fail BadPage { number: summary.totals.pages + 1, damage }
   }
 
-  totals
+  summary
+}
+
+// The tally of each page that has been filtered on this core, and of each batch.
+spec fn tallies_so_far() -> [Tally] {
+  filter_page.calls.map(call => call.result else Tally {})
+    + Plan.print.calls.map(call => call.result?.tally else Tally {})
 }
 
 // Returns none if the input ends between pages.
@@ -115,23 +93,21 @@ fn read_header(edit input: Input) -> Header? {
 
 // Prints the page whose header has just been read, and some that follow it, on several cores.
 // Returns false, and does nothing, if they're better done in order.
-fn print_batch(edit input: Input, header: Header, plan: Plan, edit totals: Totals) -> Bool {
+fn print_batch(edit input: Input, header: Header, plan: Plan, edit summary: Summary) -> Bool {
   claim if succeeds {
-    totals.left_out
-      == old totals.left_out + Plan.print.calls.sum(call => call.result?.left_out else 0)
+    summary.totals.left_out
+      == old summary.totals.left_out + Plan.print.calls.sum(call => call.result?.left_out else 0)
   }
 
   file = input.file else return false
   file_size = input.file_size else return false
   original = input.original else panic("an open file can always be looked at")
-  first = Page { number: totals.pages + 1, header, start: input.position() }
+  first = Page { number: summary.totals.pages + 1, header, start: input.position() }
   pages = plan.batch(file, file_size, first)
   last = pages.last() else return false
 
-  batch = plan.print(file, original, pages)
-  totals.tally.add(batch.tally)
-  totals.left_out += batch.left_out
-  for page in pages { totals.count_page(page.header) }
+  summary.totals.add(plan.print(file, original, pages))
+  for page in pages { summary.use_marks_on(page.number, page.header) }
   input.seek(last.end())
   true
 }
@@ -142,15 +118,15 @@ fn write_page(
   header: Header,
   style: JobStyle,
   write: fn([u8]) fails io.Error,
-  edit totals: Totals,
+  edit summary: Summary,
 ) {
   claim before filter_page(_, _, used, may, _, _) {
-    used == style.for_page(old totals.pages + 1)
-      and may == style.may_leave_out(old totals.pages + 1)
+    used == style.for_page(old summary.totals.pages + 1)
+      and may == style.may_leave_out(old summary.totals.pages + 1)
   }
 
   claim before report.page_line(number, is_left_out, tally, has_marks) {
-    number == old totals.pages + 1
+    number == old summary.totals.pages + 1
       and is_left_out == (style.may_leave_out(number) and tally.black == 0)
       and has_marks == style.has_marks()
       and last filter_page returned tally
@@ -161,19 +137,19 @@ fn write_page(
 
   // It's counted as left out just if its line says so.
   claim if succeeds {
-    totals.left_out == old totals.left_out + report.page_line(is_left_out: true).calls.size
+    summary.totals.left_out
+      == old summary.totals.left_out + report.page_line(is_left_out: true).calls.size
   }
 
-  page_style = style.for_page(totals.pages + 1)
-  may_leave_out = style.may_leave_out(totals.pages + 1)
+  number = summary.totals.pages + 1
+  may_leave_out = style.may_leave_out(number)
   var writer = PageWriter(header)
-  tally = filter_page(edit input, header, page_style, may_leave_out, write, edit writer)
-  totals.count_page(header)
-  totals.tally.add(tally)
-  if writer.is_held_back { totals.left_out += 1 }
-  io.print_error(report.page_line(totals.pages, writer.is_held_back, tally, style.has_marks()))
+  tally = filter_page(edit input, header, style.for_page(number), may_leave_out, write, edit writer)
+  summary.use_marks_on(number, header)
+  summary.totals.add(report.end_page(number, tally, may_leave_out, style.has_marks()))
 }
 
+// `writer` is a new one. It's a parameter so that the claims can say what it wrote.
 fn filter_page(
   edit input: Input,
   header: Header,

@@ -9,7 +9,7 @@ import ./bands
 import ./destination
 import ./file_info { stat_stream }
 import ./input { Input }
-import ./job { BadPage, Totals }
+import ./job { BadPage, Summary }
 import ./keep { Dpi, Keep }
 import ./marks { Mark }
 import ./pattern { Pattern }
@@ -65,18 +65,18 @@ fn run(options: Options) {
   }
 
   // The total is the job's own, and only comes once the job and its output have both succeeded.
-  claim before report.total_line(pages, left_out, tally, has_marks) {
-    last job.filter_pages returned totals
-      and (pages, tally) == (totals.pages, totals.tally)
-      and left_out == (if options.skip_blank { some(totals.left_out) } else { none })
+  claim before report.total_line(totals, skips_blank, has_marks) {
+    last job.filter_pages returned summary
+      and totals == summary.totals
+      and skips_blank == options.skip_blank
       and has_marks == not options.keeps.is_empty()
       and destination.write_to returned _
   }
 
   // So do the warnings, which are of the marks that the job left unused.
   claim before report.warning_line(mark) {
-    last job.filter_pages returned totals
-      and totals.unused.has(mark)
+    last job.filter_pages returned summary
+      and summary.unused.has(mark)
       and destination.write_to returned _
   }
 
@@ -96,16 +96,15 @@ fn run(options: Options) {
     none
   }
 
-  var totals = Totals {}
+  var summary = Summary {}
   destination.write_to(options.out?.path(), (write, watch) => {
     input.watch = watch
-    totals = job.filter_pages(edit input, style, sharing, write)
+    summary = job.filter_pages(edit input, style, sharing, write)
   })
 
   // The total comes only once all the output has been written, so it marks a finished job.
-  for mark in totals.unused { io.print_error(report.warning_line(mark)) }
-  left_out = if style.skips_blank { some(totals.left_out) } else { none }
-  io.print_error(report.total_line(totals.pages, left_out, totals.tally, style.has_marks()))
+  for mark in summary.unused { io.print_error(report.warning_line(mark)) }
+  io.print_error(report.total_line(summary.totals, style.skips_blank, style.has_marks()))
 }
 
 // Whether writing to `out`, or to standard output if it's none, would change what's being read.

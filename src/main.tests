@@ -734,11 +734,10 @@ fn run_on_cores(marks: [Mark], skips_blank: Bool = false) -> u8 {
   style = JobStyle { rim: 2, pattern: :quarter, marks, skips_blank }
   plan = Plan { style, cores: 3, buffer_size: 40 }
   {
-    var input = Input.open("in.pbm", plan.buffer_size), totals = Totals {}
-    io.with_stdout(write => { totals = job.filter_pages(edit input, style, plan, write) })
-    for mark in totals.unused { io.print_error(report.warning_line(mark)) }
-    left_out = if skips_blank { some(totals.left_out) } else { none }
-    io.print_error(report.total_line(totals.pages, left_out, totals.tally, style.has_marks()))
+    var input = Input.open("in.pbm", plan.buffer_size), summary = Summary {}
+    io.with_stdout(write => { summary = job.filter_pages(edit input, style, plan, write) })
+    for mark in summary.unused { io.print_error(report.warning_line(mark)) }
+    io.print_error(report.total_line(summary.totals, skips_blank, style.has_marks()))
   } catch failure {
     return match failure {
       BadPage(bad) => io.report(1, "hollow: page {bad.number}: {bad.damage.message}")

@@ -2,6 +2,7 @@
 
 part proofs/page
 
+import ./counts { Tally }
 import ./dots {
   black_dots, black_in_rows, byte_has_dot, has_center, has_dot, is_black, page_of, row_size_of,
   rows_of,
@@ -16,24 +17,6 @@ import ./rules {
 }
 import ./style { Style }
 import ./units { Dots }
-
-// How many black dots came in, how many of those were removed, and how many more would have been if
-// they weren't marked.
-pub data Tally { black: Int = 0, removed: Int = 0, spared: Int = 0 }
-
-pub fn Tally.add(edit self, other: Tally) {
-  claim @is_sum_of(old self, other)
-
-  @black += other.black
-  @removed += other.removed
-  @spared += other.spared
-}
-
-pub spec fn Tally.is_sum_of(self, a: Tally, b: Tally) -> Bool {
-  @black == a.black + b.black
-    and @removed == a.removed + b.removed
-    and @spared == a.spared + b.spared
-}
 
 pub type Filter {
   pub readonly width: Dots,

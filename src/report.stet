@@ -1,9 +1,22 @@
 // The lines that tell the user what was saved.
 
+import io
+import ./counts { Tally, Totals }
 import ./marks { Mark }
-import ./page { Tally }
 
-pub fn page_line(number: Int, is_left_out: Bool, tally: Tally, has_marks: Bool) -> Text {
+// Prints the line of a page that has ended, and returns what that page adds to the totals.
+pub fn end_page(number: Int, tally: Tally, may_leave_out: Bool, has_marks: Bool) -> Totals {
+  claim (result.pages, result.tally) == (1, tally)
+
+  // It's counted as left out just if its line says so.
+  claim result.left_out == page_line(is_left_out: true).calls.size
+
+  is_left_out = may_leave_out and tally.black == 0
+  io.print_error(page_line(number, is_left_out, tally, has_marks))
+  Totals { pages: 1, left_out: if is_left_out { 1 } else { 0 }, tally }
+}
+
+fn page_line(number: Int, is_left_out: Bool, tally: Tally, has_marks: Bool) -> Text {
   claim result.ends_with(describe(tally, has_marks))
   claim result.starts_with("page {number}".bytes + if is_left_out { " (left out): " } else { ": " })
 
@@ -13,17 +26,15 @@ pub fn page_line(number: Int, is_left_out: Bool, tally: Tally, has_marks: Bool) 
 
 pub fn warning_line(unused: Mark) -> Text { "warning: {unused.option} is on no page" }
 
-// `left_out` is none unless blank pages are being left out.
-pub fn total_line(pages: Int, left_out: Int?, tally: Tally, has_marks: Bool) -> Text {
-  claim result.ends_with(describe(tally, has_marks))
-  claim if left_out is some(count) {
-    result.ends_with(
-      " (".bytes + decimal_with_commas(count) + " left out): " + describe(tally, has_marks)
-    )
+pub fn total_line(totals: Totals, skips_blank: Bool, has_marks: Bool) -> Text {
+  spec counts = describe(totals.tally, has_marks)
+  claim result.ends_with(counts)
+  claim if skips_blank {
+    result.ends_with(" (".bytes + decimal_with_commas(totals.left_out) + " left out): " + counts)
   }
 
-  note = if left_out is some(count) { " ({count.with_commas()} left out)" } else { "" }
-  "total for {pages.with_noun("page", "pages")}{note}: {describe(tally, has_marks)}"
+  note = if skips_blank { " ({totals.left_out.with_commas()} left out)" } else { "" }
+  "total for {totals.pages.with_noun("page", "pages")}{note}: {describe(totals.tally, has_marks)}"
 }
 
 fn describe(tally: Tally, has_marks: Bool) -> Text {

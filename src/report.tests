@@ -14,8 +14,11 @@ test "the largest page doesn't overflow" {
   expect saving(Tally { black: 1 << 62, removed: (1 << 62) - 1 }).ends_with("(99.9%)")
 }
 
-test total_line {
-  1, none, Tally {}, false    => "total for 1 page: saved 0 of 0 black dots"
-  1, 0, Tally {}, true        => "total for 1 page (0 left out): saved 0 of 0 black dots, spared 0"
-  2000, 1000, Tally {}, false => "total for 2,000 pages (1,000 left out): saved 0 of 0 black dots"
+test "the total only says how many pages were left out if blank ones are skipped" {
+  expect total_line(Totals { pages: 1 }, skips_blank: false, has_marks: false)
+    == "total for 1 page: saved 0 of 0 black dots"
+  expect total_line(Totals { pages: 1 }, skips_blank: true, has_marks: true)
+    == "total for 1 page (0 left out): saved 0 of 0 black dots, spared 0"
+  expect total_line(Totals { pages: 2000, left_out: 1000 }, skips_blank: true, has_marks: false)
+    == "total for 2,000 pages (1,000 left out): saved 0 of 0 black dots"
 }
