@@ -17,7 +17,7 @@ import ./packing
 import ./page { Filter }
 import ./pbm { Header, HeaderParser }
 import ./report
-import ./rules { Sheet }
+import ./rules { Part, Sheet }
 import ./style { JobStyle }
 
 // Each core needs a buffer, and the memory's speed soon limits what another one adds.
@@ -147,16 +147,9 @@ fn print_band(file: io.File, original: io.Stat, band: Band, style: JobStyle, edi
       io.printed() is some(printed) and any print_rows(_, rows, is_held_back) returned _ {
         band.prints(rows, is_held_back, printed)
           and any Turns.count_band(counted, tally) returned _ {
+            part = Part { top: band.top, bottom: band.bottom, output: rows, tally }
             counted == band
-              and band.page.sheet(contents).yields(
-                band.top,
-                band.bottom,
-                style.for_page(band.page.number),
-                rows,
-                tally.black,
-                tally.removed,
-                tally.spared,
-              )
+              and band.page.sheet(contents).yields(style.for_page(band.page.number), part)
           }
       }
     }

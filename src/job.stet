@@ -13,7 +13,7 @@ import ./packing
 import ./page { Filter }
 import ./pbm { Damage, Header, HeaderParser }
 import ./report
-import ./rules { Sheet }
+import ./rules { Part, Sheet }
 import ./style { JobStyle, Style }
 
 // One read can bring enough tiny pages to take seconds, so a job also asks between pages whether it
@@ -176,13 +176,8 @@ fn filter_page(
       and writer.written
         == (if writer.is_held_back { [] } else { header.text().bytes + writer.rows })
       and Sheet { width: header.width, height: header.height, bytes: stream[..size] }.yields(
-        0,
-        header.height,
         style,
-        writer.rows,
-        result.black,
-        result.removed,
-        result.spared,
+        Part { top: 0, bottom: header.height, output: writer.rows, tally: result },
       )
   }
 
@@ -204,7 +199,7 @@ fn filter_page(
       filter.input.size == header.height * row_size_of(header.width)
     }
 
-    invariant has_yielded(filter, writer.rows)
+    invariant has_yielded(filter, finished_part(filter, writer.rows))
 
     if not input.fill(filter.bytes_needed()) {
       // A black dot counts even in a row that will never be finished. The filter has cleared the
@@ -222,13 +217,8 @@ fn filter_page(
 
   proof rules.only_blank_yields_blank(
     Sheet { width: header.width, height: header.height, bytes: filter.input },
-    0,
-    header.height,
     style,
-    writer.rows,
-    filter.tally.black,
-    filter.tally.removed,
-    filter.tally.spared,
+    finished_part(filter, writer.rows),
   )
 
   filter.tally

@@ -12,8 +12,8 @@ import ./mask { Area, Mask, is_drawn }
 import ./packing { count_black }
 import ./pattern { Pattern, lighten, lighten_unmarked, spared_dots }
 import ./rules {
-  Sheet, is_deep, is_hollowed, is_hollowed_row, is_in_pattern, is_marked, is_spared, spared_in_row,
-  spared_in_rows,
+  Part, Sheet, is_deep, is_hollowed, is_hollowed_row, is_in_pattern, is_marked, is_spared,
+  spared_in_row, spared_in_rows,
 }
 import ./style { Style }
 import ./units { Dots }
@@ -33,6 +33,7 @@ pub type Filter {
   heavy_end: Size = 0,          // Where the latest stretch that could have an interior ends.
 
   pub readonly tally: Tally = Tally {},
+  pub readonly last_tally: ProofOnly<Tally> = proof_only(Tally {}),  // What the last push added.
 
   // For proofs, `input` has every byte as it came in, from the page's row `first_row` on. `page`
   // has them as rows, below that many empty ones.
@@ -147,18 +148,11 @@ fn Filter.advance(edit self, edit bytes: [u8]) -> Step {
   // The finished bytes are what the page's next rows become, and they're tallied exactly, whatever
   // the rest of the page holds.
   claim result.from <= result.to <= bytes.size
+  claim @tally.is_sum_of(old @tally, @last_tally)
   claim every sheet: Sheet {
-    if @has_read(sheet) {
-      sheet.yields(
-        old @finished,
-        @finished,
-        @style,
-        bytes[result.from..result.to],
-        @tally.black - old @tally.black,
-        @tally.removed - old @tally.removed,
-        @tally.spared - old @tally.spared,
-      )
-    }
+    output = bytes[result.from..result.to]
+    part = Part { top: old @finished, bottom: @finished, output, tally: @last_tally }
+    if @has_read(sheet) { sheet.yields(@style, part) }
   }
 
   // It takes the bytes that follow those that were waiting, and leaves the rest alone.
@@ -207,28 +201,21 @@ fn Filter.advance(edit self, edit bytes: [u8]) -> Step {
   @input = proof_only(@input + arrived)
   @page = proof_only(@page + page_of(arrived, @width))
 
-  @tally.black += count_black(rows[from..to])
-  @hollow(edit rows, top)
+  var tally = Tally { black: count_black(rows[from..to]) }
+  tally.add(@hollow(edit rows, top))
+  @tally.add(tally)
+  @last_tally = proof_only(tally)
   prove every y in finished..taken { spared_in_row(@page, y, @style) == 0 } by {
     bottom_is_kept(@page, y, @style)
   }
 
-  prove @tally.spared - old @tally.spared == spared_in_rows(@page, @finished, finished, @style)
+  prove tally.spared == spared_in_rows(@page, @finished, finished, @style)
   proof slice_is_tallied(cleared, rows, size, taken - top, @finished - top, finished - top)
+  spec part = Part { top: @finished, bottom: finished, output: rows[from..to], tally }
   prove every sheet: Sheet {
-    if @has_read(sheet) {
-      sheet.yields(
-        @finished,
-        finished,
-        @style,
-        rows[from..to],
-        @tally.black - old @tally.black,
-        @tally.removed - old @tally.removed,
-        @tally.spared - old @tally.spared,
-      )
-    }
+    if @has_read(sheet) { sheet.yields(@style, part) }
   } by {
-    rows_are_final(self, sheet, finished, rows[from..to])
+    rows_are_final(self, sheet, part)
   }
 
   spec hollowed = self
@@ -249,8 +236,9 @@ fn Filter.delay(self) -> Size {
 pub fn Filter.first_needed(self) -> Size { max(@finished - @delay(), 0) }
 pub fn Filter.input_end(self) -> Size { min(@end + @delay(), @height) }
 
-// Hollows each row that has a rim of rows below it. `rows` begins with the page's row `top`.
-fn Filter.hollow(edit self, edit rows: [u8], top: Size) {
+// Hollows each row that has a rim of rows below it. `rows` begins with the page's row `top`. The
+// tally is only of the dots removed and spared.
+fn Filter.hollow(edit self, edit rows: [u8], top: Size) -> Tally {
   spec source = rows_of(old rows, row_size_of(old @width))
   proved require top == @first_needed() and rows.size == (@taken - top) * row_size_of(@width)
   proved require @is_in_step(source, top, @finished) and fits_width(@page, @width)
@@ -261,9 +249,9 @@ fn Filter.hollow(edit self, edit rows: [u8], top: Size) {
   claim every y in @finished..@taken { is_hollowed_row(@rows_in(rows)[y - top], @page, y, @style) }
   claim @is_in_step(@rows_in(rows), top, max(@taken - @style.rim, @finished))
 
-  claim @tally.black == old @tally.black
-  claim @tally.removed - old @tally.removed == black_in_rows(source) - black_in_rows(@rows_in(rows))
-  claim @tally.spared - old @tally.spared == spared_in_rows(@page, @finished, @taken, @style)
+  claim result.black == 0
+  claim result.removed == black_in_rows(source) - black_in_rows(@rows_in(rows))
+  claim result.spared == spared_in_rows(@page, @finished, @taken, @style)
 
   (rim, size) = (@style.rim, @row_size())
   prove size == row_size_of(@width)
@@ -271,11 +259,12 @@ fn Filter.hollow(edit self, edit rows: [u8], top: Size) {
     prove every y in @finished..@taken { spared_in_row(@page, y, @style) == 0 }
   }
 
-  edit finder = @finder else return
+  edit finder = @finder else return Tally {}
   prove every y in @finished..min(@searched, @taken) {
     is_hollowed_row(source[y - top], @page, y, @style) and spared_in_row(@page, y, @style) == 0
   }
 
+  var tally = Tally {}
   while @searched + rim < @taken {
     spec now = rows_of(rows, size)
 
@@ -291,9 +280,8 @@ fn Filter.hollow(edit self, edit rows: [u8], top: Size) {
       is_ruled_out(@page, y, rim, size)
     }
 
-    invariant @tally.removed - old @tally.removed == black_in_rows(source) - black_in_rows(now)
-    invariant @tally.spared - old @tally.spared
-      == spared_in_rows(@page, @finished, min(@searched, @taken), @style)
+    invariant tally.black == 0 and tally.removed == black_in_rows(source) - black_in_rows(now)
+    invariant tally.spared == spared_in_rows(@page, @finished, min(@searched, @taken), @style)
     invariant @mask.areas == @style.areas and @mask.row_size == size
 
     y = @searched
@@ -348,7 +336,7 @@ fn Filter.hollow(edit self, edit rows: [u8], top: Size) {
     if has_interior {
       kept = @style.pattern.kept_in_row(y)
       @mask.move_to(y)
-      @tally.add(hollow_row(edit rows.chunk(at, size), finder.interior(), @mask.row, kept))
+      tally.add(hollow_row(edit rows.chunk(at, size), finder.interior(), @mask.row, kept))
       proof dots.one_row_edited(earlier, rows, size, at)
       proof lightened_is_hollowed(
         rows[at * size..(at + 1) * size],
@@ -371,6 +359,8 @@ fn Filter.hollow(edit self, edit rows: [u8], top: Size) {
   } by {
     bottom_is_kept(@page, y, @style)
   }
+
+  tally
 }
 
 // `marked` is empty if no area crosses the row, and then marks cost nothing.

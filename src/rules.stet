@@ -2,6 +2,7 @@
 
 part proofs/rules
 
+import ./counts { Tally }
 import ./dots {
   black_dots, black_in_rows, has_dot, is_black, is_blank, page_of, row_size_of, rows_of,
 }
@@ -74,78 +75,41 @@ pub spec fn Sheet.is_whole(self) -> Bool {
   @width > 0 and @bytes.size == @height * row_size_of(@width)
 }
 
-// Whether `output` is what the sheet's rows from `top` up to `bottom` become, `black` is how many
-// black dots they had, `removed` is how many fewer they have now, and `spared` is how many the
-// marks have kept.
-pub spec fn Sheet.yields(
-  self,
-  top: Int,
-  bottom: Int,
-  style: Style,
-  output: [u8],
-  black: Int,
-  removed: Int,
-  spared: Int,
-) -> Bool {
+// What became of a page's rows from `top` up to `bottom`.
+pub spec data Part { top: Int, bottom: Int, output: List<u8>, tally: Tally }
+
+// Whether the part's output is what those rows of the sheet become, and its tally is exact.
+pub spec fn Sheet.yields(self, style: Style, part: Part) -> Bool {
   opaque
 
   page = page_of(@bytes, @width)
-  0 <= top <= bottom <= page.size
-    and output.size == (bottom - top) * row_size_of(@width)
-    and is_hollowed(rows_of(output, row_size_of(@width)), page, top, style)
-    and black == black_in_rows(page[top..bottom])
-    and removed == black - black_dots(output)
-    and spared == spared_in_rows(page, top, bottom, style)
+  0 <= part.top <= part.bottom <= page.size
+    and part.output.size == (part.bottom - part.top) * row_size_of(@width)
+    and is_hollowed(rows_of(part.output, row_size_of(@width)), page, part.top, style)
+    and part.tally.black == black_in_rows(page[part.top..part.bottom])
+    and part.tally.removed == part.tally.black - black_dots(part.output)
+    and part.tally.spared == spared_in_rows(page, part.top, part.bottom, style)
 }
 
 // A page may be filtered in parts, whose bytes are joined and whose tallies are added.
-pub proof fn parts_add_up(
-  sheet: Sheet,
-  style: Style,
-  top: Int,
-  middle: Int,
-  bottom: Int,
-  upper: [u8],
-  upper_black: Int,
-  upper_removed: Int,
-  upper_spared: Int,
-  lower: [u8],
-  lower_black: Int,
-  lower_removed: Int,
-  lower_spared: Int,
-) {
-  require sheet.is_whole()
-  require sheet.yields(top, middle, style, upper, upper_black, upper_removed, upper_spared)
-  require sheet.yields(middle, bottom, style, lower, lower_black, lower_removed, lower_spared)
+pub proof fn parts_add_up(sheet: Sheet, style: Style, upper: Part, lower: Part, tally: Tally) {
+  require sheet.is_whole(), sheet.yields(style, upper), sheet.yields(style, lower)
+  require upper.bottom == lower.top, tally.is_sum_of(upper.tally, lower.tally)
 
-  claim sheet.yields(
-    top,
-    bottom,
-    style,
-    upper + lower,
-    upper_black + lower_black,
-    upper_removed + lower_removed,
-    upper_spared + lower_spared,
-  )
+  spec output = upper.output + lower.output
+  claim sheet.yields(style, Part { top: upper.top, bottom: lower.bottom, output, tally })
 
-  dots.rows_of_join(upper, lower, row_size_of(sheet.width), middle - top, bottom - middle)
+  (upper_rows, lower_rows) = (upper.bottom - upper.top, lower.bottom - lower.top)
+  dots.rows_of_join(upper.output, lower.output, row_size_of(sheet.width), upper_rows, lower_rows)
 }
 
 // Hollowing never makes rows blank, so what they become shows whether they had a black dot.
-pub proof fn only_blank_yields_blank(
-  sheet: Sheet,
-  top: Int,
-  bottom: Int,
-  style: Style,
-  output: [u8],
-  black: Int,
-  removed: Int,
-  spared: Int,
-) {
-  require sheet.is_whole(), sheet.yields(top, bottom, style, output, black, removed, spared)
+pub proof fn only_blank_yields_blank(sheet: Sheet, style: Style, part: Part) {
+  require sheet.is_whole(), sheet.yields(style, part)
 
-  claim black >= 0 and is_blank(output) == (black == 0)
+  claim part.tally.black >= 0 and is_blank(part.output) == (part.tally.black == 0)
 
+  (top, bottom, output) = (part.top, part.bottom, part.output)
   page = page_of(sheet.bytes, sheet.width)
   (before, after) = (page[top..bottom], rows_of(output, row_size_of(sheet.width)))
   dots.rows_have_all_dots(output, row_size_of(sheet.width), bottom - top)
@@ -166,21 +130,15 @@ spec fn becomes(before: [List<u8>], after: [List<u8>], style: Style) -> Bool {
 }
 
 // So each of these promises holds for the bytes that a sheet yields, and for their tally.
-pub proof fn promises_apply(
-  sheet: Sheet,
-  style: Style,
-  output: [u8],
-  black: Int,
-  removed: Int,
-  spared: Int,
-) {
-  require sheet.is_whole(), sheet.yields(0, sheet.height, style, output, black, removed, spared)
+pub proof fn promises_apply(sheet: Sheet, style: Style, output: [u8], tally: Tally) {
+  require sheet.is_whole()
+  require sheet.yields(style, Part { top: 0, bottom: sheet.height, output, tally })
 
   spec before = page_of(sheet.bytes, sheet.width)
   spec after = rows_of(output, row_size_of(sheet.width))
   claim becomes(before, after, style)
-  claim black == black_in_rows(before) and removed == black - black_in_rows(after)
-  claim spared == spared_in_rows(before, 0, before.size, style)
+  claim tally.black == black_in_rows(before) and tally.removed == tally.black - black_in_rows(after)
+  claim tally.spared == spared_in_rows(before, 0, before.size, style)
 
   dots.rows_have_all_dots(output, row_size_of(sheet.width), sheet.height)
 }

@@ -1,64 +1,31 @@
 part of job
 
-// Whether `output` and the tally are right for the finished rows, whatever the rest of the page is.
-spec fn has_yielded(filter: Filter, output: [u8]) -> Bool {
+// The rows that a filter has finished, if they became `output`.
+spec fn finished_part(filter: Filter, output: [u8]) -> Part {
+  Part { top: 0, bottom: filter.finished, output, tally: filter.tally }
+}
+
+// Whether that part is right, whatever the filter has yet to read.
+spec fn has_yielded(filter: Filter, part: Part) -> Bool {
   every sheet: Sheet {
-    if filter.has_read(sheet) {
-      sheet.yields(
-        0,
-        filter.finished,
-        filter.style,
-        output,
-        filter.tally.black,
-        filter.tally.removed,
-        filter.tally.spared,
-      )
-    }
+    if filter.has_read(sheet) { sheet.yields(filter.style, part) }
   }
 }
 
 proof fn one_more_push(was: Filter, now: Filter, above: [u8], rows: [u8]) {
-  spec black = now.tally.black - was.tally.black
-  spec removed = now.tally.removed - was.tally.removed
-  spec spared = now.tally.spared - was.tally.spared
+  spec upper = finished_part(was, above)
+  spec lower = Part { top: was.finished, bottom: now.finished, output: rows, tally: now.last_tally }
 
   require (now.width, now.height, now.style) == (was.width, was.height, was.style)
-  require now.first_row == was.first_row, was.input.is_prefix_of(now.input), has_yielded(was, above)
-  require every sheet: Sheet {
-    if now.has_read(sheet) {
-      sheet.yields(was.finished, now.finished, now.style, rows, black, removed, spared)
-    }
-  }
+  require now.first_row == was.first_row, was.input.is_prefix_of(now.input)
+  require has_yielded(was, upper), has_yielded(now, lower)
+  require now.tally.is_sum_of(upper.tally, lower.tally)
 
-  claim has_yielded(now, above + rows)
+  claim has_yielded(now, finished_part(now, above + rows))
 
   prove every sheet: Sheet {
-    if now.has_read(sheet) {
-      sheet.yields(
-        0,
-        now.finished,
-        now.style,
-        above + rows,
-        now.tally.black,
-        now.tally.removed,
-        now.tally.spared,
-      )
-    }
+    if now.has_read(sheet) { sheet.yields(now.style, finished_part(now, above + rows)) }
   } by {
-    rules.parts_add_up(
-      sheet,
-      now.style,
-      0,
-      was.finished,
-      now.finished,
-      above,
-      was.tally.black,
-      was.tally.removed,
-      was.tally.spared,
-      rows,
-      black,
-      removed,
-      spared,
-    )
+    rules.parts_add_up(sheet, now.style, upper, lower, now.tally)
   }
 }

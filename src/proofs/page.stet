@@ -223,19 +223,19 @@ proof fn slice_is_tallied(before: [u8], after: [u8], size: Int, count: Int, top:
 }
 
 // The rows that haven't come in can't change those that are finished.
-proof fn rows_are_final(filter: Filter, sheet: Sheet, bottom: Int, output: [u8]) {
-  spec top = filter.finished
+proof fn rows_are_final(filter: Filter, sheet: Sheet, part: Part) {
+  spec (top, bottom, output, tally) = (part.top, part.bottom, part.output, part.tally)
   spec size = row_size_of(filter.width)
 
-  require filter.has_read(sheet),
-    top <= bottom <= filter.taken,
-    output.size == (bottom - top) * size
+  require filter.has_read(sheet), top == filter.finished, top <= bottom <= filter.taken
   require bottom == top or min(bottom + filter.delay(), filter.height) <= filter.taken
+  require output.size == (bottom - top) * size
   require is_hollowed(rows_of(output, size), filter.page, top, filter.style)
+  require tally.black == black_in_rows(filter.page[top..bottom])
+  require tally.removed == tally.black - black_dots(output)
+  require tally.spared == spared_in_rows(filter.page, top, bottom, filter.style)
 
-  spec black = black_in_rows(filter.page[top..bottom])
-  spec spared = spared_in_rows(filter.page, top, bottom, filter.style)
-  claim sheet.yields(top, bottom, filter.style, output, black, black - black_dots(output), spared)
+  claim sheet.yields(filter.style, part)
 
   (width, rim) = (filter.width, filter.style.rim)
   whole = page_of(sheet.bytes, width)
