@@ -64,13 +64,13 @@ fn names_in_dev(path: Path) -> List<Text> {
   if text.starts_with("/") and names is ["dev", ..] { names[1..] } else { [] }
 }
 
-// The save removes its hidden copy if `fill` fails, so a signal is turned into a failure. Only
-// `fill` has a time limit, since a slow disk still has to finish renaming or removing the copy.
+// The save removes its hidden copy if `fill` fails, so a signal is turned into a failure. The watch
+// begins before the copy is created. Only `fill` has a time limit, since a slow disk still has to
+// finish renaming or removing the copy.
 fn save<E>(path: Path, fill: fn(fn([u8]) fails io.Error, Watch) fails E | io.Error) {
-  stop.watching(forever, watch => {
+  stop.watching(watch => {
     io.save_or_print(path, add => {
-      // This one's Watch would miss a signal that came while the copy was being created.
-      stop.watching(stop_time, _ => {
+      stop.with_time_limit(stop_time, () => {
         var unchecked = 0
         fill(bytes => add_in_pieces(bytes, watch, edit unchecked, add), watch)
       })

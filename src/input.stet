@@ -23,8 +23,6 @@ pub type Input {
   pub readonly file_size: Size?,
   bytes_read: Size = 0,
 
-  pub watch: Watch = stop.unwatched,  // A read fails once this says that the job is stopped.
-
   buffer_size: Size,  // What the buffer grows to after the first read.
   buffer: List<u8>,
   start: Size = 0,
@@ -75,8 +73,9 @@ pub fn Input.seek(edit self, position: Size) {
   @buffer = []
 }
 
-// Waits until at least `count` bytes are buffered. Returns false if the input ends first.
-pub fn Input.fill(edit self, count: Size) -> Bool {
+// Waits until at least `count` bytes are buffered. Returns false if the input ends first, and fails
+// once `watch` says that the job is stopped.
+pub fn Input.fill(edit self, count: Size, watch: Watch) -> Bool {
   // What's buffered stays as it is, with any edits, and whatever is read goes after it.
   claim if succeeds {
     (old @received).is_prefix_of(@received)
@@ -105,9 +104,9 @@ pub fn Input.fill(edit self, count: Size) -> Bool {
     invariant @buffered() == (old self).buffered() + @received[old @received.size..]
 
     @make_room(count)
-    arrived = @read_piece()
+    arrived = @read_piece(watch)
     @fail_if_changed()
-    @watch.fail_if_stopped()
+    watch.fail_if_stopped()
     if arrived == 0 { return false }
     @received = proof_only(@received + @buffer[@end..@end + arrived])
     @end += arrived
@@ -148,7 +147,7 @@ fn Input.make_room(edit self, wanted: Size) {
 }
 
 // Returns how many bytes arrived, which is 0 at the end of the input.
-fn Input.read_piece(edit self) -> Size {
+fn Input.read_piece(edit self, watch: Watch) -> Size {
   claim @buffer.size == old @buffer.size and @buffered() == (old self).buffered()
   claim if succeeds { @end + result <= @buffer.size }
   claim if succeeds {
@@ -156,8 +155,8 @@ fn Input.read_piece(edit self) -> Size {
   }
 
   edit room = @buffer[@end..]
-  file = @file else return read_stdin(@watch, edit room)
-  size = @file_size else return read_stream(file, @bytes_read, @watch, edit room)
+  file = @file else return read_stdin(watch, edit room)
+  size = @file_size else return read_stream(file, @bytes_read, watch, edit room)
   if @bytes_read == size { return 0 }
 
   count = file.read_at(@bytes_read, edit room[..min(room.size, size - @bytes_read)])

@@ -1,4 +1,5 @@
 import system { FakeDisk, FakeStdin }
+import ./stop { unwatched }
 
 with Fs, Disk, FileInfo, FileControl = FakeDisk.new(), Stdin = FakeStdin.new("abcdefg")
 
@@ -13,7 +14,7 @@ test "any fills and skips see the file's bytes in order" (
   var input = Input.open("job", buffer_size), at = 0
   for (wanted, skipped) in steps {
     count = Int(wanted % 32)
-    expect input.fill(count) == (at + count <= bytes.size)
+    expect input.fill(count, unwatched) == (at + count <= bytes.size)
     expect input.buffered().size >= min(count, bytes.size - at)
     expect bytes[at..].starts_with(input.buffered())
 
@@ -25,16 +26,16 @@ test "any fills and skips see the file's bytes in order" (
 
 test "edits last while the buffer moves and grows" {
   var input = Input.open(none, 3)
-  expect input.fill(3)
+  expect input.fill(3, unwatched)
   input.buffered()[2] = 'C'
   input.skip(1)
-  expect input.fill(6) and not input.fill(7)
+  expect input.fill(6, unwatched) and not input.fill(7, unwatched)
   expect input.buffered() == "bCdefg".bytes
 }
 
 test "asking for far more than there is takes little memory" {
   var input = Input.open(none, 1)
-  expect not input.fill(1 << 40)
+  expect not input.fill(1 << 40, unwatched)
   expect input.buffer.size <= 14
 }
 
@@ -42,14 +43,14 @@ test "a file that grows is a failure, and not a job without its last pages" {
   Fs.files["job"] = [1, 2]
   var input = Input.open("job")
   io.open_to_write("job").write_at(2, [3])
-  expect input.fill(2) fails io.Error { reason: :changed, .. }
+  expect input.fill(2, unwatched) fails io.Error { reason: :changed, .. }
 }
 
 test "a file that shrinks is a failure, and not a shorter job" {
   Fs.files["job"] = [1, 2]
   var input = Input.open("job")
   io.open_to_write("job").resize(1)
-  expect input.fill(2) fails io.Error { reason: :changed, .. }
+  expect input.fill(2, unwatched) fails io.Error { reason: :changed, .. }
 }
 
 test "a file that's emptied and at once filled again is a failure too" {
@@ -58,13 +59,13 @@ test "a file that's emptied and at once filled again is a failure too" {
 
   // The read finds nothing, though the file has its old size by the time of any second look.
   Disk.read_at_yielding.answer_next(:ok(0))
-  expect input.fill(2) fails io.Error { reason: :changed, .. }
+  expect input.fill(2, unwatched) fails io.Error { reason: :changed, .. }
 }
 
 test "a read that fails isn't the end of standard input" {
   var input = Input.open(none)
   Stdin.read_into.answer_next(:failed(:other))
-  expect input.fill(1) fails io.Error { reason: :other, .. }
+  expect input.fill(1, unwatched) fails io.Error { reason: :other, .. }
 }
 
 test "a read that fails isn't the end of a file or a device" {
@@ -72,5 +73,5 @@ test "a read that fails isn't the end of a file or a device" {
   Fs.files[name] = [1, 2]
   var input = Input.open(system.any_path(name))
   Disk.read_at_yielding.answer_next(:failed(:other))
-  expect input.fill(1) fails io.Error { reason: :other, .. }
+  expect input.fill(1, unwatched) fails io.Error { reason: :other, .. }
 }

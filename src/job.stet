@@ -14,6 +14,7 @@ import ./page { Filter }
 import ./pbm { Damage, Header, HeaderParser }
 import ./report
 import ./rules { Part, Sheet }
+import ./stop { Watch }
 import ./style { JobStyle, Style }
 
 // One read can bring enough tiny pages to take seconds, so a job also asks between pages whether it
@@ -39,8 +40,9 @@ pub fn filter_pages(
   style: JobStyle,
   sharing: Plan?,
   write: fn([u8]) fails io.Error,
+  watch: Watch,
 ) -> Summary {
-  claim before write_page(_, _, used, _, _) { used == style }
+  claim before write_page(style: used) { used == style }
   claim if succeeds { result.totals.tally.is_total_of(tallies_so_far()) }
 
   // The job only succeeds if every page did, and the input then ended between pages.
@@ -53,13 +55,13 @@ pub fn filter_pages(
 
   var summary = Summary { unused: style.marks }
   {
-    while read_header(edit input) is some(header) {
+    while read_header(edit input, watch) is some(header) {
       invariant summary.totals.tally.is_total_of(tallies_so_far())
       invariant filter_page never failed and Plan.print never failed
 
-      if summary.totals.pages % pages_between_checks == 0 { input.watch.fail_if_stopped() }
+      if summary.totals.pages % pages_between_checks == 0 { watch.fail_if_stopped() }
       if sharing is some(plan) and print_batch(edit input, header, plan, edit summary) { continue }
-      write_page(edit input, header, style, write, edit summary)
+      write_page(edit input, header, style, write, watch, edit summary)
     }
 
     if summary.totals.pages == 0 { fail Damage.no_pages }
@@ -77,11 +79,11 @@ spec fn tallies_so_far() -> [Tally] {
 }
 
 // Returns none if the input ends between pages.
-fn read_header(edit input: Input) -> Header? {
+fn read_header(edit input: Input, watch: Watch) -> Header? {
   claim if succeeds { Input.fill never failed }
 
   var parser = HeaderParser()
-  while input.fill(1) {
+  while input.fill(1, watch) {
     byte = input.buffered()[0]
     input.skip(1)
     if parser.push(byte) is some(header) { return header }
@@ -118,9 +120,10 @@ fn write_page(
   header: Header,
   style: JobStyle,
   write: fn([u8]) fails io.Error,
+  watch: Watch,
   edit summary: Summary,
 ) {
-  claim before filter_page(_, _, used, may, _, _) {
+  claim before filter_page(style: used, may_leave_out: may) {
     used == style.for_page(old summary.totals.pages + 1)
       and may == style.may_leave_out(old summary.totals.pages + 1)
   }
@@ -144,7 +147,15 @@ fn write_page(
   number = summary.totals.pages + 1
   may_leave_out = style.may_leave_out(number)
   var writer = PageWriter(header)
-  tally = filter_page(edit input, header, style.for_page(number), may_leave_out, write, edit writer)
+  tally = filter_page(
+    edit input,
+    header,
+    style.for_page(number),
+    may_leave_out,
+    write,
+    watch,
+    edit writer,
+  )
   summary.use_marks_on(number, header)
   summary.totals.add(report.end_page(number, tally, may_leave_out, style.has_marks()))
 }
@@ -156,6 +167,7 @@ fn filter_page(
   style: Style,
   may_leave_out: Bool,
   write: fn([u8]) fails io.Error,
+  watch: Watch,
   edit writer: PageWriter,
 ) -> Tally {
   proved require writer.header == header and writer.is_held_back and writer.rows.is_empty()
@@ -182,7 +194,7 @@ fn filter_page(
   }
 
   // The filter isn't made until a row has really come, so a false width can't use up the memory.
-  if not input.fill(packing.byte_count(header.width)) { fail Damage.cut_short }
+  if not input.fill(packing.byte_count(header.width), watch) { fail Damage.cut_short }
   var filter = Filter(header.width, header.height, style)
 
   if not may_leave_out { writer.release(write) }
@@ -201,7 +213,7 @@ fn filter_page(
 
     invariant has_yielded(filter, finished_part(filter, writer.rows))
 
-    if not input.fill(filter.bytes_needed()) {
+    if not input.fill(filter.bytes_needed(), watch) {
       // A black dot counts even in a row that will never be finished. The filter has cleared the
       // spare bits of the whole rows, and a part of a row has none.
       if not packing.is_white(input.buffered()) { writer.release(write) }

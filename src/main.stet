@@ -57,7 +57,7 @@ fn Options.style(self) -> JobStyle {
 }
 
 fn run(options: Options) {
-  claim before job.filter_pages(_, style, sharing, _) {
+  claim before job.filter_pages(_, style, sharing, _, _) {
     (style.rim, style.pattern) == (options.rim, options.pattern)
       and style.skips_blank == options.skip_blank
       and last Options.style returned style
@@ -98,8 +98,7 @@ fn run(options: Options) {
 
   var summary = Summary {}
   destination.write_to(options.out?.path(), (write, watch) => {
-    input.watch = watch
-    summary = job.filter_pages(edit input, style, sharing, write)
+    summary = job.filter_pages(edit input, style, sharing, write, watch)
   })
 
   // The total comes only once all the output has been written, so it marks a finished job.

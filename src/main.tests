@@ -735,7 +735,10 @@ fn run_on_cores(marks: [Mark], skips_blank: Bool = false) -> u8 {
   plan = Plan { style, cores: 3, buffer_size: 40 }
   {
     var input = Input.open("in.pbm", plan.buffer_size), summary = Summary {}
-    io.with_stdout(write => { summary = job.filter_pages(edit input, style, plan, write) })
+    io.with_stdout(write => {
+      summary = job.filter_pages(edit input, style, plan, write, stop.unwatched)
+    })
+
     for mark in summary.unused { io.print_error(report.warning_line(mark)) }
     io.print_error(report.total_line(summary.totals, skips_blank, style.has_marks()))
   } catch failure {

@@ -10,19 +10,38 @@ import unix
 
 pub data Stopped { signal: unix.SignalKind }
 
-// Tells a job whether it has been stopped.
-pub type Watch { level: Int? }
+// The runtime keeps a stack of the places that are catching signals, and gives a signal to each of
+// them. A Level names one of those, and remembers any signal that has come since it began.
+type Level = Int
+
+// Tells a job whether it has been stopped. It has no level if signals aren't being caught.
+pub type Watch { level: Level? }
 
 // This is for a job that signals end at once.
 pub const unwatched = Watch { level: none }
 
-// Catches the signals while `work` runs, unless they were ignored, as under nohup. After one, this
-// fails with Stopped, however `work` ends. If it hasn't ended within `grace`, the program does.
-pub fn watching<E>(grace: Duration, work: fn(Watch) fails E) {
-  :held(level, _) =
-    Signals.catch([:int, :term, :hup], mutes: false, ms: grace.ms()) else return work(unwatched)
+// Catches the signals while `work` runs, unless they were ignored, as under nohup. After one,
+// `work` may take as long as it needs, and this then fails with Stopped.
+pub fn watching<E>(work: fn(Watch) fails E) {
+  level = catch_signals(grace: forever) else return work(unwatched)
+  release_after(level, () => work(Watch { level }))
+}
 
-  work(Watch { level }) catch failure {
+// Runs a part of the work that's being watched. If that hasn't ended within `grace` of a signal,
+// the program does.
+pub fn with_time_limit<E>(grace: Duration, work: fn() fails E) {
+  level = catch_signals(grace) else return work()
+  release_after(level, work)
+}
+
+fn catch_signals(grace: Duration) -> Level? {
+  caught = Signals.catch([:int, :term, :hup], mutes: false, ms: grace.ms())
+  if caught is :held(level, _) { level } else { none }
+}
+
+// If a signal has come, this fails with Stopped, however `work` ended.
+fn release_after<E>(level: Level, work: fn() fails E) {
+  work() catch failure {
     release(level)
     fail failure
   }
@@ -30,8 +49,8 @@ pub fn watching<E>(grace: Duration, work: fn(Watch) fails E) {
   release(level)
 }
 
-fn release(level: Int) {
-  if Signals.release(level, false) is some(signal) { fail Stopped { signal } }
+fn release(level: Level) {
+  if Signals.release(level, failed: false) is some(signal) { fail Stopped { signal } }
 }
 
 // This unwinds the job as a failed read or write would, and `watching` then reports the signal.
