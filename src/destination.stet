@@ -14,18 +14,60 @@ const stop_time = 1.1s
 // A save asks whether it has been stopped each time that it has taken about this many bytes.
 const bytes_between_checks = 1024 * 1024
 
+type Destination = standard_output | stream(io.File) | ordinary_file(Path)
+
 // Passes `fill` a function that writes to `out`, or to standard output if that's none. It also gets
 // a Watch, which it has to heed while it reads.
 pub fn write_to<E>(out: Path?, fill: fn(fn([u8]) fails io.Error, Watch) fails E | io.Error) {
   claim if succeeds { io.save_or_print never failed and io.File.close never failed }
 
-  if out is some(path) and names_in_dev(path) is not ["stdout"] | ["fd", "1"] {
-    stream = open_stream(path) else return save(path, fill)
-    fill(bytes => stream.add(bytes), unwatched)
-    stream.close()
-  } else {
-    fill(print, unwatched)
+  match take Destination.open(out) {
+    :standard_output => fill(print, unwatched)
+    :stream(stream) => {
+      fill(bytes => stream.add(bytes), unwatched)
+      stream.close()
+    }
+    :ordinary_file(path) => save(path, fill)
   }
+}
+
+fn Destination.open(out: Path?) -> Destination {
+  path = out else return :standard_output
+  if names_standard_output(path) { return :standard_output }
+
+  target = io.stat(path) else return :ordinary_file(path)
+  if target.kind is not :file { return :stream(file_changes.create(path, durable: false)) }
+  if open_redirected_stream(path) is some(stream) { return :stream(stream) }
+
+  // A descriptor's file can't be replaced. If it has contents to lose, the save refuses it.
+  if names_descriptor(path) and target.size == 0 {
+    return :stream(file_changes.create(path, durable: false))
+  }
+
+  :ordinary_file(path)
+}
+
+// /dev/stderr, or a link to a standard stream, looks like an ordinary file if it's redirected to
+// one. Only opening it tells them apart. Returns none if `path` is any other file.
+fn open_redirected_stream(path: Path) -> io.File? {
+  match Disk.open(:path(path), :to_stream, :default) {
+    :ok(handle) => io.File.of(handle, path.display())
+    :failed(:invalid) => none  // That's how :to_stream refuses a file that isn't a stream.
+    :failed(reason) => fail io.error(path, reason)
+  }
+}
+
+fn names_standard_output(path: Path) -> Bool { names_in_dev(path) is ["stdout"] | ["fd", "1"] }
+
+// A descriptor is named /dev/fd/N, or has a name right in /dev, as /dev/stdin does. A file that's
+// further down, as in /dev/shm, is an ordinary one.
+fn names_descriptor(path: Path) -> Bool { names_in_dev(path) is ["fd", _] | [_] }
+
+// The names that follow /dev in `path`. There are none if it's somewhere else.
+fn names_in_dev(path: Path) -> List<Text> {
+  text = path.display()
+  names = text.split('/').filter(name => name != "" and name != ".").map(name => copy name)
+  if text.starts_with("/") and names is ["dev", ..] { names[1..] } else { [] }
 }
 
 // Unlike io.write_stdout, this ends the program quietly if the reader has gone.
@@ -35,33 +77,6 @@ pub fn print(bytes: [u8]) {
   claim if succeeds { io.printed() == bytes and last Stdout.flush returned :done }
 
   io.with_stdout(add => add(bytes))
-}
-
-// Returns none if `path` has to be saved.
-fn open_stream(path: Path) -> io.File? {
-  target = try io.stat(path)
-  if target.kind is not :file { return file_changes.create(path, durable: false) }
-
-  // /dev/stderr, or a link to a standard stream, is a stream even if it's redirected to a file.
-  match Disk.open(:path(path), :to_stream, :default) {
-    :ok(handle) => return io.File.of(handle, path.display())
-    :failed(:invalid) => {}
-    :failed(reason) => fail io.error(path, reason)
-  }
-
-  // A file such as /dev/fd/3 can't be replaced. If it has contents to lose, the save refuses it.
-  if names_in_dev(path) is [_] | ["fd", _] and target.size == 0 {
-    return file_changes.create(path, durable: false)
-  }
-
-  none
-}
-
-// The names that follow /dev in `path`. There are none if it's somewhere else.
-fn names_in_dev(path: Path) -> List<Text> {
-  text = path.display()
-  names = text.split('/').filter(name => name != "" and name != ".").map(name => copy name)
-  if text.starts_with("/") and names is ["dev", ..] { names[1..] } else { [] }
 }
 
 // The save removes its hidden copy if `fill` fails, so a signal is turned into a failure. The watch
