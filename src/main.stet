@@ -5,10 +5,10 @@
 
 import cli
 import io
-import ./bands
+import ./bands { Plan }
 import ./destination
 import ./file_info { stat_stream }
-import ./input { Input }
+import ./input { Input, piece_size }
 import ./job { BadPage, Summary }
 import ./keep { Dpi, Keep }
 import ./marks { Mark }
@@ -56,7 +56,7 @@ fn Options.style(self) -> JobStyle {
   JobStyle { rim: @rim, pattern: @pattern, marks, skips_blank: @skip_blank }
 }
 
-fn run(options: Options) {
+fn run(options: Options, buffer_size: Size, plan_sharing: fn(JobStyle, Size) -> Plan?) {
   claim before job.filter_pages(_, style, sharing, _, _) {
     (style.rim, style.pattern) == (options.rim, options.pattern)
       and style.skips_blank == options.skip_blank
@@ -85,13 +85,13 @@ fn run(options: Options) {
   style = options.style()
 
   // The removed dots can't be put back, so the original has to survive.
-  var input = Input.open(options.file?.path())
+  var input = Input.open(options.file?.path(), buffer_size)
   if would_overwrite(input, options.out?.path()) {
     fail cli.invalid("hollow", "the output is the input file")
   }
 
   sharing = if options.out?.path() is none and input.file_size is some(size) {
-    bands.plan(style, size)
+    plan_sharing(style, size)
   } else {
     none
   }
@@ -117,12 +117,10 @@ fn would_overwrite(input: Input, out: Path?) -> Bool {
     and target.kind is not :char_device | :socket
 }
 
-fn main() -> u8 {
-  // A job that fails never exits with 0.
-  claim if run failed _ { result != 0 }
-
+// This is the whole command. Tests give it small buffers, so that the cores share small pages.
+fn command(buffer_size: Size, plan_sharing: fn(JobStyle, Size) -> Plan?) -> u8 {
   options = cli.read<Options>("hollow") catch e { return cli.report(e) }
-  run(options) catch failure {
+  run(options, buffer_size, plan_sharing) catch failure {
     return match failure {
       BadPage(bad) => io.report(1, "hollow: page {bad.number}: {bad.damage.message}")
       cli.Error(e) => cli.report(e)
@@ -135,4 +133,11 @@ fn main() -> u8 {
   }
 
   0
+}
+
+fn main() -> u8 {
+  // A job that fails never exits with 0.
+  claim if run failed _ { result != 0 }
+
+  command(piece_size, bands.plan)
 }

@@ -5,7 +5,6 @@ import server/scenarios {
 }
 import sim
 import unix
-import ./bands { Plan }
 import ./plain { Grid, Sketch, SmallRim, grid_of }
 
 fn with_tool(scene: fn()) { scenarios.run(main, autostart: false, scene) }
@@ -23,8 +22,12 @@ fn hollow(arguments: Str, input: [u8] = []) -> Outcome {
 
 fn solid(width: Int, height: Int) -> Grid { grid_of(width, height, (_, _) => true) }
 
+fn job_of(pages: [Grid]) -> List<u8> { pages.flat_map(page => page.pbm()) }
+
 // A mark as the model has it, with each of its pages listed.
 data PlainMark { option: Text, pages: List<Int>, covers: fn(Int, Int) -> Bool }
+
+fn options_for(marks: [PlainMark]) -> Text { marks.map(mark => mark.option).join(" ") }
 
 fn is_inside(x: Int, y: Int, left: Int, top: Int, width: Int, height: Int) -> Bool {
   0 <= x - left < width and 0 <= y - top < height
@@ -99,7 +102,7 @@ test "a job's pages and report are the model's" (
   pattern: Pattern,
 ) with scenarios {
   pages = sketches.map(sketch => sketch.draw())
-  input = pages.flat_map(page => page.pbm())
+  input = job_of(pages)
   with_tool(() => {
     expect hollow("--rim {rim} --pattern {pattern.name}", input)
       == model_outcome(pages, rim, pattern)
@@ -183,10 +186,9 @@ test "a marked job's pages, report and warnings are the model's" (
 ) with scenarios {
   pages = sketches.map(sketch => sketch.draw())
   marks = drawn.map(mark => mark.plain(dpi))
-  arguments = "-r {rim} -p {pattern.name} {marks.map(mark => mark.option).join(" ")} --dpi {dpi}"
+  arguments = "-r {rim} -p {pattern.name} {options_for(marks)} --dpi {dpi}"
   with_tool(() => {
-    expect hollow(arguments, pages.flat_map(page => page.pbm()))
-      == model_outcome(pages, rim, pattern, marks)
+    expect hollow(arguments, job_of(pages)) == model_outcome(pages, rim, pattern, marks)
   })
 }
 
@@ -206,10 +208,9 @@ test "a job without its blank pages is the model's" (
   })
 
   marks = drawn.map(mark => mark.plain(50))
-  options = marks.map(mark => mark.option).join(" ")
-  arguments = "--skip-blank -r {rim} -p {pattern.name} {options} --dpi 50"
+  arguments = "--skip-blank -r {rim} -p {pattern.name} {options_for(marks)} --dpi 50"
   with_tool(() => {
-    expect hollow(arguments, pages.flat_map(page => page.pbm()))
+    expect hollow(arguments, job_of(pages))
       == model_outcome(pages, rim, pattern, marks, skips_blank: true)
   })
 }
@@ -689,7 +690,7 @@ test "a signal before any file operation leaves --out whole, and no copy beside 
   pages = [solid(30, 30), solid(200, 200)]  // That's more than the first read brings.
   expected = model_outcome(pages, 1, :quarter)
   with_tool(() => {
-    write_file("in.pbm", pages.flat_map(page => page.pbm()))
+    write_file("in.pbm", job_of(pages))
     var operation = 1
     loop {
       write_file("out.pbm", "earlier")
@@ -727,30 +728,13 @@ test "a reader that goes away ends the tool with 141" with scenarios {
   })
 }
 
-// This is main with buffers so small that three cores share pages that the model can check.
-fn main_on_cores() -> u8 { run_on_cores([]) }
-
-fn run_on_cores(marks: [Mark], skips_blank: Bool = false) -> u8 {
-  style = JobStyle { rim: 2, pattern: :quarter, marks, skips_blank }
-  plan = Plan { style, cores: 3, buffer_size: 40 }
-  {
-    var input = Input.open("in.pbm", plan.buffer_size), summary = Summary {}
-    io.with_stdout(write => {
-      summary = job.filter_pages(edit input, style, plan, write, stop.unwatched)
-    })
-
-    for mark in summary.unused { io.print_error(report.warning_line(mark)) }
-    io.print_error(report.total_line(summary.totals, skips_blank, style.has_marks()))
-  } catch failure {
-    return match failure {
-      BadPage(bad) => io.report(1, "hollow: page {bad.number}: {bad.damage.message}")
-      io.Error(e) => io.report(2, "hollow: {e}")
-    }
-  }
-
-  0
+// This is the command with buffers so small that three cores share pages that the model can check.
+fn main_on_cores() -> u8 {
+  buffer_size = 40
+  command(buffer_size, (style, _) => Plan { style, cores: 3, buffer_size })
 }
 
+// The scene starts with `input` in the file in.pbm.
 fn with_cores(input: [u8], scene: fn()) {
   scenarios.run(main_on_cores, autostart: false, () => {
     write_file("in.pbm", input)
@@ -763,62 +747,47 @@ fn tall_page(height: Int) -> Grid { grid_of(19, height, (x, y) => y % 37 < 29 an
 test "however the cores are timed, pages come out in order" with scenarios {
   pages = [tall_page(230), tall_page(201), solid(7, 7), tall_page(430), solid(70, 5)]
   expected = model_outcome(pages, 2, :quarter)
-  with_cores(pages.flat_map(page => page.pbm()), () => {
-    simulate(only: [], () => { expect hollow("") == expected })
+  with_cores(job_of(pages), () => {
+    simulate(only: [], () => { expect hollow("-r 2 in.pbm") == expected })
   })
 }
 
-fn marked_main_on_cores() -> u8 {
-  words = "--keep 2-:3,2,8,98 --keep 1-3:0,230,5,5 --keep 1-/3:9,80,21,220 --keep 2:18,200,1,1"
-  options = cli.parse<Marking>("hollow", words.words().list()) catch _ { return 2 }
-  run_on_cores(options.keeps.filter_map(keep => keep.to_mark(none)))
+fn rectangle_on(
+  typed_pages: Str,
+  pages: [Int],
+  left: Int,
+  top: Int,
+  width: Int,
+  height: Int,
+) -> PlainMark {
+  option = "--keep {typed_pages}:{left},{top},{width},{height}"
+  PlainMark { option, pages, covers: is_inside(_, _, left, top, width, height) }
 }
-
-data Marking { keeps: List<Keep> }
-
-Marking is cli.Cli
 
 test "marks find their pages and rows, whichever core has them" with scenarios {
   pages = [tall_page(230), tall_page(201), solid(7, 7), tall_page(430), solid(70, 5)]
-  expected = model_outcome(pages, 2, :quarter, [
-    PlainMark {
-      option: "--keep 2-:3,2,8,98",
-      pages: [2, 3, 4, 5],
-      covers: is_inside(_, _, 3, 2, 8, 98),
-    },
-    PlainMark {
-      option: "--keep 1-3:0,230,5,5",
-      pages: [1, 2, 3],
-      covers: is_inside(_, _, 0, 230, 5, 5),
-    },
-    PlainMark {
-      option: "--keep 1-/3:9,80,21,220",
-      pages: [1, 4],
-      covers: is_inside(_, _, 9, 80, 21, 220),
-    },
-    PlainMark { option: "--keep 2:18,200,1,1", pages: [2], covers: is_inside(_, _, 18, 200, 1, 1) },
-  ])
-  scenarios.run(marked_main_on_cores, autostart: false, () => {
-    write_file("in.pbm", pages.flat_map(page => page.pbm()))
-    simulate(only: [], () => { expect hollow("") == expected })
+  marks = [
+    rectangle_on("2-", [2, 3, 4, 5], 3, 2, 8, 98),
+    rectangle_on("1-3", [1, 2, 3], 0, 230, 5, 5),
+    rectangle_on("1-/3", [1, 4], 9, 80, 21, 220),
+    rectangle_on("2", [2], 18, 200, 1, 1),
+  ]
+  expected = model_outcome(pages, 2, :quarter, marks)
+  with_cores(job_of(pages), () => {
+    simulate(only: [], () => {
+      expect hollow("-r 2 {options_for(marks)} in.pbm") == expected
+    })
   })
 }
 
-fn skipping_main_on_cores() -> u8 {
-  words = "--keep-pages 4 --keep 1:0,0,99,99"
-  options = cli.parse<Marking>("hollow", words.words().list()) catch _ { return 2 }
-  run_on_cores(options.keeps.filter_map(keep => keep.to_mark(none)), skips_blank: true)
-}
-
-fn check_skipping_on_cores(pages: [Grid], run_job: fn() -> Outcome) {
+fn check_skipping(pages: [Grid], run_job: fn(Str) -> Outcome) {
   marks = [
     PlainMark { option: "--keep-pages 4", pages: [4], covers: is_inside(_, _, 0, 0, 999, 999) },
-    PlainMark { option: "--keep 1:0,0,99,99", pages: [1], covers: is_inside(_, _, 0, 0, 99, 99) },
+    rectangle_on("1", [1], 0, 0, 99, 99),
   ]
   expected = model_outcome(pages, 2, :quarter, marks, skips_blank: true)
-  scenarios.run(skipping_main_on_cores, autostart: false, () => {
-    write_file("in.pbm", pages.flat_map(page => page.pbm()))
-    expect run_job() == expected
+  with_cores(job_of(pages), () => {
+    expect run_job("-r 2 --skip-blank {options_for(marks)} in.pbm") == expected
   })
 }
 
@@ -839,21 +808,21 @@ test "however the cores are timed, just the blank pages are left out" with scena
     white(400),
     dot_in_row(14),
   ]
-  check_skipping_on_cores(pages, () => simulate(only: [], () => hollow("")))
+  check_skipping(pages, arguments => simulate(only: [], () => hollow(arguments)))
 }
 
 test "one black dot in any row keeps its page, whether it's shared or read in order"
     with scenarios {
   last_height = each(3, 400)  // Only the longer job is worth sharing.
   pages = [white(30), dot_in_row(each(0..30)), white(last_height)]
-  check_skipping_on_cores(pages, () => hollow(""))
+  check_skipping(pages, arguments => hollow(arguments))
 }
 
 test "a long comment after pages that were shared is still read" with scenarios {
   page = tall_page(430)
   input = concat([page.pbm(), "\nP4 #{"x".repeat(200)}", page.pbm()[2..], "\n"])
   with_cores(input, () => {
-    expect hollow("") == model_outcome([page, page], 2, :quarter)
+    expect hollow("-r 2 in.pbm") == model_outcome([page, page], 2, :quarter)
   })
 }
 
@@ -865,7 +834,7 @@ test "damage after pages that were shared is reported for its own page" with sce
   )
   expected = model_outcome([page], 2, :quarter)
   with_cores(page.pbm() + ending, () => {
-    outcome = hollow("")
+    outcome = hollow("-r 2 in.pbm")
     expect outcome.exit_code == 1 and outcome.stdout.starts_with(expected.stdout)
     expect outcome.stderr.lines() == [expected.stderr.lines()[0], "hollow: page 2: {message}"]
   })
@@ -878,67 +847,13 @@ fn outcome_if_changed(contents: [u8], operation: Int) -> Outcome? {
   (outcome, change) = sim.pause_at_file_operation(
     operation,
     1m,
-    () => hollow(""),
+    () => hollow("-r 2 in.pbm"),
     _ => {
       main_host().edit_disk(disk => disk.write_file("in.pbm", contents))
     },
   )
 
   if change is none { none } else { outcome }
-}
-
-test "a file that shrinks while it's shared fails, and prints no stale row" with scenarios {
-  pages = [tall_page(230), tall_page(201)]
-  input = pages.flat_map(page => page.pbm())
-  expected = model_outcome(pages, 2, :quarter)
-  failure = "hollow: \"in.pbm\": it has changed since it was read"
-
-  // It loses everything, most of the first page, exactly the second page, or only its last byte.
-  size = each(0, 300, pages[0].pbm().size, input.size - 1)
-  with_cores(input, () => {
-    var operation = 3  // The first two open the file, and take its size.
-    while outcome_if_changed(input[..size], operation) is some(outcome) {
-      expect outcome.exit_code == 2 and expected.stdout.starts_with(outcome.stdout)
-
-      // Only a page that came out whole is reported, and there's no total.
-      whole = pages_within(outcome.stdout.size, pages)
-      expect outcome.stderr.lines() == expected.stderr.lines()[..whole] + [failure]
-
-      write_file("in.pbm", input)
-      operation += 1
-    }
-
-    expect operation > 48  // It was cut before the read of each of its 48 bands.
-  })
-}
-
-test "a file that changes in any way, at any time, fails, and no new row is printed"
-    with scenarios {
-  // The tall page is shared among the cores, and the others are read in order.
-  pages = [solid(70, 5), tall_page(430), solid(7, 7), solid(70, 9)]
-  input = pages.flat_map(page => page.pbm())
-  expected = model_outcome(pages, 2, :quarter)
-  stripes = pages.flat_map(page => grid_of(page.width, page.height, (x, _) => x % 2 == 0).pbm())
-
-  // It gets other dots, more pages, both, or bytes that aren't pages at all.
-  contents = each(stripes, input + input, stripes + input, input.map(_ => u8('x')))
-  with_cores(input, () => {
-    var operation = 3  // The first two open the file, and take its size.
-    while outcome_if_changed(contents, operation) is some(outcome) {
-      expect outcome.exit_code == 2 and expected.stdout.starts_with(outcome.stdout)
-
-      // Only the pages that came out whole are reported, and there's no total.
-      whole = pages_within(outcome.stdout.size, pages)
-      expect outcome.stderr.lines()
-        == expected.stderr.lines()[..whole]
-          + ["hollow: \"in.pbm\": it has changed since it was read"]
-
-      write_file("in.pbm", input)
-      operation += 1
-    }
-
-    expect operation > 48  // It was changed before the read of each of its 48 bands.
-  })
 }
 
 // How many of the pages fit wholly in the first `size` bytes of their job.
@@ -950,4 +865,47 @@ fn pages_within(size: Int, pages: [Grid]) -> Int {
   }
 
   pages.size
+}
+
+// The job has to fail, whichever of its file operations the change comes before.
+fn check_changed_file(pages: [Grid], contents: [u8]) {
+  input = job_of(pages)
+  expected = model_outcome(pages, 2, :quarter)
+  failure = "hollow: \"in.pbm\": it has changed since it was read"
+  with_cores(input, () => {
+    var operation = 3  // The first two open the file, and take its size.
+    while outcome_if_changed(contents, operation) is some(outcome) {
+      expect outcome.exit_code == 2 and expected.stdout.starts_with(outcome.stdout)
+
+      // Only the pages that came out whole are reported, and there's no total.
+      whole = pages_within(outcome.stdout.size, pages)
+      expect outcome.stderr.lines() == expected.stderr.lines()[..whole] + [failure]
+
+      write_file("in.pbm", input)
+      operation += 1
+    }
+
+    expect operation > 48  // It was changed before the read of each of its 48 bands.
+  })
+}
+
+test "a file that shrinks while it's shared fails, and prints no stale row" with scenarios {
+  pages = [tall_page(230), tall_page(201)]
+  input = job_of(pages)
+
+  // It loses everything, most of the first page, exactly the second page, or only its last byte.
+  size = each(0, 300, pages[0].pbm().size, input.size - 1)
+  check_changed_file(pages, input[..size])
+}
+
+test "a file that changes in any way, at any time, fails, and no new row is printed"
+    with scenarios {
+  // The tall page is shared among the cores, and the others are read in order.
+  pages = [solid(70, 5), tall_page(430), solid(7, 7), solid(70, 9)]
+  input = job_of(pages)
+  stripes = job_of(pages.map(page => grid_of(page.width, page.height, (x, _) => x % 2 == 0)))
+
+  // It gets other dots, more pages, both, or bytes that aren't pages at all.
+  contents = each(stripes, input + input, stripes + input, input.map(_ => u8('x')))
+  check_changed_file(pages, contents)
 }
