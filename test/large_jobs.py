@@ -5,13 +5,17 @@ import pathlib
 import subprocess
 import time
 
-PROGRAM = os.environ["PROGRAM"]
+from support import HAS_STATUS, MAX_PEAK_KB, PROGRAM, peak_kb, status
+
 FOUR_CORES = {**os.environ, "STET_CORES": "4"}
 
 HEADER = b"P4\n4960 7016\n"
 PAGE_SIZE = len(HEADER) + 620 * 7016
 BANNER = b"\xff" * 620 * 50
 TINY_PAGE = b"P4\n24 24\n" + b"\xff" * 3 * 24
+
+# The lines of this many pages don't fit in a pipe.
+EXTRA_PAGES = 30_000
 
 
 def write_job(path, pages):
@@ -42,88 +46,82 @@ def wait_until(condition, message):
         time.sleep(0.01)
 
 
-def check_shrinking_file():
-    """The job waits at its first line of the report, and meanwhile its file is cut."""
-    write_job("job.pbm", 8)
-    whole = subprocess.run([PROGRAM, "job.pbm"], capture_output=True, check=True).stdout
-    out = pathlib.Path("out.pbm")
-    for size in [4 * PAGE_SIZE, 8 * PAGE_SIZE - 1]:
-        write_job("job.pbm", 8)
-        report, stderr = full_pipe()
-        with out.open("wb") as stdout:
-            command = [PROGRAM, "job.pbm"]
-            process = subprocess.Popen(command, stdout=stdout, stderr=stderr, env=FOUR_CORES)
-        os.close(stderr)
-
-        wait_until(lambda: out.stat().st_size > 0, "nothing was printed")
-        os.truncate("job.pbm", size)
-
-        *pages, last = report.read().strip().splitlines()
-        assert process.wait() == 2, f"a job that was cut to {size} bytes ended with: {last}"
-        assert last == 'hollow: "job.pbm": it has changed since it was read', last
-
-        printed = out.read_bytes()
-        assert len(printed) <= size and whole.startswith(printed), "stale rows were printed"
-        assert len(pages) == len(printed) // PAGE_SIZE, pages
+def start_paused(command, stdout=None):
+    """Returns the process and its report. It waits at its first line until the report is read."""
+    report, stderr = full_pipe()
+    shell = ["bash", "-c", f"exec {command}"]
+    process = subprocess.Popen(shell, stdout=stdout, stderr=stderr, env=FOUR_CORES)
+    os.close(stderr)
+    return process, report
 
 
-def check_rewritten_file(command):
-    """The job waits at its first line of the report, and meanwhile another is saved in its file."""
+def check_changed_file(command, change):
+    """Calls `change` while the job is paused. Returns how much it printed, and its last line."""
     write_job("job.pbm", 8)
     os.utime("job.pbm", (0, 0))  # So the change shows, however coarse the disk's clock is.
     whole = subprocess.run([PROGRAM, "job.pbm"], capture_output=True, check=True).stdout
     out = pathlib.Path("out.pbm")
-    report, stderr = full_pipe()
     with out.open("wb") as stdout:
-        shell = ["sh", "-c", command]
-        process = subprocess.Popen(shell, stdout=stdout, stderr=stderr, env=FOUR_CORES)
-    os.close(stderr)
+        process, report = start_paused(command, stdout)
 
     wait_until(lambda: out.stat().st_size > 0, "nothing was printed")
+    change()
+
+    *pages, last = report.read().strip().splitlines()
+    assert process.wait() == 2, f"{command} missed the change, and ended with: {last}"
+    assert last.endswith("it has changed since it was read"), last
+
+    printed = out.read_bytes()
+    assert whole.startswith(printed), f"{command} printed rows that weren't the job's"
+    assert len(pages) == len(printed) // PAGE_SIZE, pages
+    return len(printed), last
+
+
+def check_shrinking_file(size):
+    printed, last = check_changed_file('"$PROGRAM" job.pbm', lambda: os.truncate("job.pbm", size))
+    assert printed <= size, "stale rows were printed"
+    assert last == 'hollow: "job.pbm": it has changed since it was read', last
+
+
+def write_other_job():
     with open("job.pbm", "r+b") as job:
         job.write((HEADER + b"\x0f" * 620 * 7016) * 8)
 
-    last = report.read().splitlines()[-1]
-    assert process.wait() == 2, f"{command} mixed two jobs, and ended with: {last}"
-    assert last.endswith("it has changed since it was read"), last
-    assert whole.startswith(out.read_bytes()), f"{command} printed rows of the other job"
 
-
-def status(process, name):
-    with open(f"/proc/{process.pid}/status") as lines:
-        return next(int(line.split()[1]) for line in lines if line.startswith(f"{name}:"))
-
-
-def peak_kb(command, large_pages, tiny_pages, is_shared):
-    # Linux only says how much memory a program has used while it's running. So the job has some
-    # more pages, whose lines don't fit in the report's pipe until it has been measured.
-    pages, extra_pages = large_pages + tiny_pages, 30_000
-    write_job("job.pbm", large_pages)
+def measure(command, pages, is_shared=False):
+    """Runs job.pbm, which has that many pages, and checks its memory after the last of them.
+    Returns that peak in KB, that page's line, and the total."""
     with open("job.pbm", "ab") as job:
-        job.write(TINY_PAGE * (tiny_pages + extra_pages))
+        job.write(TINY_PAGE * EXTRA_PAGES)  # These keep it running while it's measured.
 
-    report, stderr = full_pipe()
-    process = subprocess.Popen(["bash", "-c", f"exec {command}"], stderr=stderr, env=FOUR_CORES)
-    os.close(stderr)
+    process, report = start_paused(command)
     if is_shared:
         wait_until(lambda: status(process, "Threads") >= 4, "the pages weren't shared")
 
-    assert any(line.startswith(f"page {pages}: ") for line in report), f"{command} ended early"
-    peak = status(process, "VmHWM")
+    page_line = next((line for line in report if line.startswith(f"page {pages}: ")), None)
+    assert page_line, f"{command} lost page {pages}"
+    peak = peak_kb(process)
 
     total = report.read().splitlines()[-1]
-    assert process.wait() == 0 and total.startswith(f"total for {pages + extra_pages:,} "), total
-    return peak
+    assert process.wait() == 0 and total.startswith(f"total for {pages + EXTRA_PAGES:,} "), total
+    assert peak < MAX_PEAK_KB, f"{command} used {peak} KB"
+    return peak, page_line, total
 
 
 def check_memory(command, large_pages, is_shared=False):
     """A long job takes no more memory than a short one."""
-    short = peak_kb(command, 8, 0, is_shared)
-    long = peak_kb(command, large_pages, 200_000, is_shared)
+    write_job("job.pbm", 8)
+    short, _, _ = measure(command, 8, is_shared)
+
+    tiny_pages = 200_000
+    write_job("job.pbm", large_pages)
+    with open("job.pbm", "ab") as job:
+        job.write(TINY_PAGE * tiny_pages)
+    long, _, _ = measure(command, large_pages + tiny_pages, is_shared)
 
     # With several cores, the runtime starts more threads in some runs than in others.
     noise = 3_000 if is_shared else 1_000
-    assert long < min(short + noise, 20_000), f"{command} went from {short} KB to {long} KB"
+    assert long < short + noise, f"{command} went from {short} KB to {long} KB"
 
 
 def check_long_white_top(command):
@@ -132,24 +130,19 @@ def check_long_white_top(command):
     with open("job.pbm", "wb") as job:
         job.write(header)
         job.seek(size - 1, os.SEEK_CUR)
-        job.write(b"\x01" + TINY_PAGE * 30_000)  # Their lines keep it running while it's measured.
+        job.write(b"\x01")
 
-    report, stderr = full_pipe()
-    process = subprocess.Popen(["bash", "-c", f"exec {command}"], stderr=stderr, env=FOUR_CORES)
-    os.close(stderr)
-    assert any(line.startswith("page 1: saved 0 of 1 ") for line in report), f"{command} lost it"
-    peak = status(process, "VmHWM")
-
-    total = report.read().splitlines()[-1]
-    assert process.wait() == 0 and total.startswith("total for 30,001 pages (0 left out)"), total
-    assert peak < 20_000, f"{command} used {peak} KB"
+    _, page_line, total = measure(command, 1)
+    assert page_line.startswith("page 1: saved 0 of 1 "), page_line
+    assert total.startswith(f"total for {1 + EXTRA_PAGES:,} pages (0 left out)"), total
 
 
-check_shrinking_file()
-check_rewritten_file('"$PROGRAM" job.pbm')
-check_rewritten_file('STET_CORES=1 "$PROGRAM" < job.pbm')
-check_rewritten_file('"$PROGRAM" <> job.pbm')  # This one has to be read in order.
-if os.path.exists("/proc/self/status"):
+check_shrinking_file(4 * PAGE_SIZE)
+check_shrinking_file(8 * PAGE_SIZE - 1)
+check_changed_file('"$PROGRAM" job.pbm', write_other_job)
+check_changed_file('env STET_CORES=1 "$PROGRAM" < job.pbm', write_other_job)
+check_changed_file('"$PROGRAM" <> job.pbm', write_other_job)  # This one has to be read in order.
+if HAS_STATUS:
     check_memory('"$PROGRAM" job.pbm > /dev/null', 600, is_shared=True)  # That's two batches.
     check_memory('"$PROGRAM" job.pbm > >(cat > /dev/null)', 200)
     check_memory('"$PROGRAM" < <(cat job.pbm) > /dev/null', 200)

@@ -7,8 +7,8 @@ import pathlib
 import socket
 import subprocess
 
-PAGE = b"P4\n8 4\n\xff\xff\xff\xff"
-HOLLOWED = b"P4\n8 4\n\xff\x81\x81\xff"
+from support import HOLLOWED, PAGE
+
 COMMAND = '"$PROGRAM" -r 1 -p blank'
 
 WAYS_IN = [

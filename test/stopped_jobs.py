@@ -8,8 +8,9 @@ import subprocess
 import threading
 import time
 
+from support import PAGE
+
 SIGNALS = [signal.SIGINT, signal.SIGTERM, signal.SIGHUP]
-PAGE = b"P4\n8 3\n\x7f\x7f\x7f"
 OUT = pathlib.Path("letters/out.pbm")
 SAVE = f'exec "$PROGRAM" --out {OUT}'
 
@@ -43,13 +44,6 @@ def stop(process, number):
 def expect_only(contents):
     assert os.listdir(OUT.parent) == [OUT.name], os.listdir(OUT.parent)
     assert OUT.read_bytes() == contents
-
-
-def check_ctrl_c():
-    with start(SAVE) as process:
-        feed_first_page(process)
-        stop(process, signal.SIGINT)
-    expect_only(b"earlier")
 
 
 def check_waiting_for_input():
@@ -138,7 +132,6 @@ def check_stuck_on_report():
 
 
 OUT.parent.mkdir()
-check_ctrl_c()
 check_waiting_for_input()
 check_busy_jobs()
 check_whole_pipeline_stopped()

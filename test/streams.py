@@ -10,10 +10,9 @@ import subprocess
 import time
 import tty
 
-COMMAND = 'exec "$PROGRAM" -r 1 -p blank'
+from support import HOLLOWED, PAGE
 
-PAGE = b"P4\n8 3\n\x7f\x7f\x7f"
-HOLLOWED = b"P4\n8 3\n\x7fA\x7f"
+COMMAND = 'exec "$PROGRAM" -r 1 -p blank'
 BLANK = b"P4\n8 3\n\0\0\0"
 
 # These send the pages to whatever `out` is, as a stream even if it's a regular file.
