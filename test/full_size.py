@@ -7,13 +7,28 @@ import random
 import subprocess
 import threading
 
-PROGRAM = os.environ["PROGRAM"]
+from support import HAS_STATUS, MAX_PEAK_KB, PROGRAM, peak_kb
+
 PATTERNS = {
     "half": lambda x, y: (x + y) % 2 == 0,
     "quarter": lambda x, y: (x + 2 * y) % 4 == 0,
     "eighth": lambda x, y: y % 2 == 0 and (x + y) % 4 == 0,
     "blank": lambda x, y: False,
 }
+
+# A file's large pages are shared among the cores, unless they're going to a pipe or to --out.
+WAYS = [
+    "{run} job.pbm > out.pbm",
+    "{run} job.pbm | cat > out.pbm",
+    "{run} job.pbm --out out.pbm",
+    "{run} < job.pbm > out.pbm",
+    "STET_CORES=4 {run} < job.pbm > out.pbm",
+    "STET_CORES=4 {run} < job.pbm --out out.pbm",
+    "STET_CORES=1 {run} < job.pbm > out.pbm",
+    "STET_CORES=1 {run} < job.pbm --out out.pbm",
+    "cat job.pbm | {run} > out.pbm",
+    "cat job.pbm | {run} --out out.pbm",
+]
 
 
 def draw(width, height, rng):
@@ -54,6 +69,11 @@ def black_dots(rows):
     return sum(bin(row).count("1") for row in rows)
 
 
+def saving(saved, black):
+    share = f" ({1000 * saved // black / 10}%)" if black else ""
+    return f"saved {saved:,} of {black:,} black dots{share}"
+
+
 def check_page(width, height, rim, pattern):
     rows = draw(width, height, random.Random(width))
     expected = hollowed(rows, width, rim, pattern)
@@ -66,28 +86,30 @@ def check_page(width, height, rim, pattern):
     assert f"saved {saved:,} of {black_dots(rows):,} black" in run.stderr.decode(), run.stderr
 
 
-def check_job_from_file():
-    """A file's large pages are shared among the cores, unless they're going to a pipe."""
+def check_every_way(options, output, report):
+    """However job.pbm is read and written, it gives that output and those lines of the report."""
+    out = pathlib.Path("out.pbm")
+    for way in WAYS:
+        command = way.format(run=f'"$PROGRAM" {options}')
+        run = subprocess.run(command, shell=True, capture_output=True, text=True, check=True)
+        assert out.read_bytes() == output, f"wrong dots from {command}"
+        assert run.stderr == "\n".join(report) + "\n", f"{command} reported:\n{run.stderr}"
+        out.unlink()
+
+
+def check_mixed_sizes():
     pages = []
     for width, height in [(4960, 7016), (2550, 3300), (100, 100)]:
         rows = draw(width, height, random.Random(height))
         light = hollowed(rows, width, 10, "quarter")
-        counts = f"saved {black_dots(rows) - black_dots(light):,} of {black_dots(rows):,} black"
+        counts = (black_dots(rows) - black_dots(light), black_dots(rows))
         pages.append((pbm(rows, width), pbm(light, width), counts))
 
-    inputs, outputs, reports = zip(*(pages[kind] for kind in [0, 1, 0, 2, 1, 0, 0, 1]))
-    job, out = pathlib.Path("job.pbm"), pathlib.Path("out.pbm")
-    job.write_bytes(b"".join(inputs))
-    for arguments in ["job.pbm >", "< job.pbm >", "job.pbm | cat >", "job.pbm --out"]:
-        command = f'"$PROGRAM" {arguments} out.pbm'
-        run = subprocess.run(command, shell=True, capture_output=True, text=True, check=True)
-        assert out.read_bytes() == b"".join(outputs), f"wrong dots from {command}"
-        out.unlink()
-
-        *lines, total = run.stderr.splitlines()
-        assert len(lines) == 8 and total.startswith("total for 8 pages"), run.stderr
-        for index, line in enumerate(lines):
-            assert line.startswith(f"page {index + 1}: {reports[index]}"), run.stderr
+    inputs, outputs, counts = zip(*(pages[kind] for kind in [0, 1, 0, 2, 1, 0, 0, 1]))
+    report = [f"page {index + 1}: {saving(*page)}" for index, page in enumerate(counts)]
+    report.append(f"total for 8 pages: {saving(*map(sum, zip(*counts)))}")
+    pathlib.Path("job.pbm").write_bytes(b"".join(inputs))
+    check_every_way("", b"".join(outputs), report)
 
     # When one core's output is lost, the others stop too.
     if os.path.exists("/dev/full"):
@@ -108,7 +130,6 @@ def with_marks(rows, light, width, rectangles):
 
 
 def check_marked_job():
-    """The pages and the report are the same from a file or a pipe, on one core or several."""
     marks = "--keep-pages 10- --keep 1-/3:119,13,78,53mm --keep 2001,999,2147483647,3003"
     marks += " --keep 3-5:4960,0,1,1 --keep-pages 2,8-9/2 --keep 5:4959,7015,1,1 --dpi 600"
     width, height = 4960, 7016
@@ -127,8 +148,7 @@ def check_marked_job():
     assert len(set(counts)) == 3, "a mark has nothing to spare"
 
     def describe(saved, black, spared):
-        percent = 1000 * saved // black / 10
-        return f"saved {saved:,} of {black:,} black dots ({percent}%), spared {spared:,}"
+        return f"{saving(saved, black)}, spared {spared:,}"
 
     report = [f"page {index + 1}: {describe(*page)}" for index, page in enumerate(counts)] + [
         "warning: --keep-pages 10- is on no page",
@@ -136,15 +156,10 @@ def check_marked_job():
         f"total for 9 pages: {describe(*map(sum, zip(*counts)))}",
     ]
     pathlib.Path("job.pbm").write_bytes(pbm(rows, width) * 9)
-    for start in ["< job.pbm STET_CORES=4", "< job.pbm STET_CORES=1", "cat job.pbm |"]:
-        command = f'{start} "$PROGRAM" {marks} > out.pbm'
-        run = subprocess.run(command, shell=True, capture_output=True, text=True, check=True)
-        assert pathlib.Path("out.pbm").read_bytes() == b"".join(outputs), f"wrong dots: {command}"
-        assert run.stderr.splitlines() == report, run.stderr
+    check_every_way(marks, b"".join(outputs), report)
 
 
 def check_blank_pages():
-    """The pages and the report are the same from a file or a pipe, on one core or several."""
     width, height = 4957, 7016
     white = b"P4\n4957 7016\n" + (bytes(619) + b"\x07") * height  # Its spare bits are set.
     letter = pbm([0] * 1000 + draw(width, height - 1000, random.Random(4)), width)
@@ -165,13 +180,7 @@ def check_blank_pages():
             expected += rest[: len(page)]
         rest = rest[len(page) :]
 
-    for start in ["< job.pbm STET_CORES=4", "< job.pbm STET_CORES=1", "cat job.pbm |"]:
-        for way_out in [">", "--out"]:
-            command = f'{start} "$PROGRAM" --skip-blank {marks} {way_out} out.pbm'
-            run = subprocess.run(command, shell=True, capture_output=True, text=True, check=True)
-            assert pathlib.Path("out.pbm").read_bytes() == expected, f"wrong dots: {command}"
-            assert run.stderr == report, run.stderr
-            os.remove("out.pbm")
+    check_every_way(f"--skip-blank {marks}", expected, report.splitlines())
 
 
 def check_long_roll(marks, marked_columns):
@@ -197,11 +206,9 @@ def check_long_roll(marks, marked_columns):
         bytes_left -= len(chunk)
     feeder.join()
 
-    # Its input is still open, so it's still running, and Linux can say how much memory it has used.
-    if os.path.exists("/proc/self/status"):
-        with open(f"/proc/{process.pid}/status") as status:
-            peak_kb = next(int(line.split()[1]) for line in status if line.startswith("VmHWM"))
-        assert peak_kb < 20_000, f"it used {peak_kb} KB"
+    # Its input is still open, so it's still running, and can be measured.
+    if HAS_STATUS:
+        assert peak_kb(process) < MAX_PEAK_KB, f"it used {peak_kb(process)} KB"
 
     extra, report = process.communicate()
     assert process.returncode == 0 and extra == b""
@@ -215,7 +222,7 @@ check_page(2550, 3300, 5, "half")  # Letter at 300
 check_page(14031, 19843, 20, "eighth")  # A3 at 1,200
 check_page(2049, 1500, 70, "blank")  # A rim that's wider than a word
 check_page(6001, 4000, 300, "quarter")  # A window that outgrows the input's buffer
-check_job_from_file()
+check_mixed_sizes()
 check_marked_job()
 check_blank_pages()
 check_long_roll([], 0)
