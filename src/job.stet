@@ -51,7 +51,9 @@ pub fn filter_pages(
   }
 
   claim if succeeds { Input.fill never failed }
-  claim if succeeds { output.pass_on never failed }
+
+  // Each write is part of a page or a batch, and `filter_page` fails if one of its writes does.
+  claim never uses output.pass_on except [filter_page, Plan.print]
 
   var summary = Summary { unused: style.marks }
   {
@@ -145,17 +147,11 @@ fn write_page(
   }
 
   number = summary.totals.pages + 1
+  page_style = style.for_page(number)
   may_leave_out = style.may_leave_out(number)
   var writer = PageWriter(header)
-  tally = filter_page(
-    edit input,
-    header,
-    style.for_page(number),
-    may_leave_out,
-    write,
-    watch,
-    edit writer,
-  )
+  tally = filter_page(edit input, header, page_style, may_leave_out, write, watch, edit writer)
+
   summary.use_marks_on(number, header)
   summary.totals.add(report.end_page(number, tally, may_leave_out, style.has_marks()))
 }
