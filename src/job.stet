@@ -86,9 +86,10 @@ fn read_header(edit input: Input, watch: Watch) -> Header? {
 
   var parser = HeaderParser()
   while input.fill(1, watch) {
-    byte = input.buffered()[0]
-    input.skip(1)
-    if parser.push(byte) is some(header) { return header }
+    while input.buffered().first() is some(byte) {
+      input.skip(1)
+      if parser.push(byte) is some(header) { return header }
+    }
   }
 
   if parser.has_begun() { fail Damage.cut_short }
