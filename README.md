@@ -1,11 +1,13 @@
 # hollow
 
-Saves toner by hollowing out the heavy black areas of one-bit pages. The inside of a banner or a
-large heading becomes a light pattern, with a solid rim along its edge and around white lettering.
-Strokes up to two rims thick, such as small print, are untouched.
+`hollow` is a command that saves toner by hollowing out the heavy black areas of black-and-white pages.
+The inside of a banner or a large heading becomes a light pattern, with a solid rim along its edge and
+around white lettering. Strokes up to two rims thick, such as small print, are untouched.
 
-It reads and writes binary PBM (P4), with any number of pages in a stream, and reports the dots saved
-on standard error. To build it, and try it on a black square of 200 by 200 dots:
+## Running it
+It reads and writes pages in the binary PBM format (P4), any number of them in one job, and reports the
+dots saved on standard error. These commands build it, and try it on a black square of 200 by 200 dots.
+Run them, and the later examples, from this folder.
 
     stet build -o tmp/hollow
     (echo P4 200 200; head -c 5000 /dev/zero | LC_ALL=C tr '\0' '\377') > tmp/square.pbm
@@ -41,16 +43,17 @@ Only a finished job gets a total.
 
 **Standard output, a pipe or a device** gets each row as soon as it's finished, and keeps what it got.
 A page gets its line only once all of it has been written, so you can restart after the last page
-reported. A failed write ends the job at once, with 2, or with 141 if standard output's reader has
-gone. A signal stops it at once too.
+reported. A failed write ends the job at once, with a message and 2, or quietly with 141 if standard
+output's reader has gone. A signal stops it at once too.
 
 **An ordinary `--out` file** always holds all of its old contents or all of the new pages. The pages go
 to a hidden copy, and their lines come as they do. The last step of saving puts that copy in the
 file's place. Only a failure or a stop during that last step can leave the new pages without a total.
 
 After Ctrl-C, SIGTERM or SIGHUP, the job removes the copy, leaves the file as it was, and ends by that
-signal within two seconds. If all the pages have been written, it may finish the save first. A job
-under `nohup` survives a hang-up.
+signal within two seconds. A huge copy can take longer, since removing it takes as long as the disk
+needs: a job that was stopped after 20 GB took 2.05 seconds to end. If all the pages have been
+written, it may finish the save first. A job under `nohup` survives a hang-up.
 
 It can't clean up after SIGKILL or another signal, a power cut, or running out of memory. Nor can it if
 it's stuck for over a second after the signal, or until a second Ctrl-C. That can happen with a report
@@ -64,9 +67,12 @@ all such copies yourself, run this in that folder while no job is saving there:
 ## Leaving areas solid
 Hollowing splits a bar code's wide bars, so mark what has to stay solid. Say that each invoice has
 three pages. The first has a bar code 119 mm from the left and 13 mm from the top, 78 mm wide and
-53 mm high, and the third has a square code:
+53 mm high, and the third has a square code. Here three black A4 pages stand in for an invoice:
 
-    tmp/hollow invoices.pbm --out light.pbm --dpi 600 \
+    for page in 1 2 3; do
+        echo P4 4960 7016; head -c 4349920 /dev/zero | LC_ALL=C tr '\0' '\377'
+    done > tmp/invoices.pbm
+    tmp/hollow tmp/invoices.pbm --out tmp/light.pbm --dpi 600 \
         --keep 1-/3:119,13,78,53mm --keep 3-/3:20,250,30,30mm
 
 A marked dot comes out as it went in, and every other dot as it would with no marks. Give `--keep`
@@ -122,99 +128,49 @@ with AVX-512. The file was already in memory, and the output was thrown away.
 | `cat FILE \| hollow \| cat` | 3.7 s | 3.5 s | 2.2 MB |
 
 With a few marks or `--skip-blank`, it's nearly as fast. Times through pipes vary by a third from run
-to run. To measure them yourself:
+to run. To measure them yourself, you need Python, the Cairo library and 9 GB of free disk:
 
     bench/print_run.py 2000 > tmp/job.pbm
     bench/compare.py tmp/job.pbm tmp/hollow cat
 
-It uses up to four cores when it prints a large file's pages to anything but a pipe or a socket. If
-other work is keeping the cores busy, one is faster, so set `STET_CORES=1`.
+It uses up to four cores when it reads a large file, and prints to a standard output that isn't a pipe
+or a socket. Every other job runs on one. If other work is keeping the cores busy, one is faster, so
+set `STET_CORES=1`.
 
 ## What's proved
-On several cores, a file is filtered in *batches* of pages, and each page is cut into *bands* of rows.
+`stet prove` checks these for every page and every choice of options. The proofs start from options
+that have been read, and from a page whose number, size and bytes are known.
 
-**What a page becomes.** An unmarked dot with no white within the rim distance takes the pattern, and
-every other dot stays as it is. `src/rules.stet` states that rule. For every page, rim, pattern and
-set of marked areas:
-- The rows that are written, of a page or of a band, follow that rule exactly.
-- So a white dot never turns black, and a black dot within the rim distance of white is always kept.
-- A stroke is untouched wherever it's at most two rims thick, measured across, down or diagonally.
-  Where thin strokes merge into a thicker spot, that spot can lose dots.
-- A marked dot never changes, and every other dot comes out as it would with no marks.
+- **The dots.** An unmarked dot with no white within the rim distance takes the pattern, and every
+  other dot stays as it is. So a white dot never turns black, and the rim is always kept. A stroke is
+  untouched wherever it's at most two rims thick, though a thicker spot where strokes merge can lose
+  dots.
+- **The marks.** A page gets just the marks that name it. A marked dot never changes, and every other
+  dot comes out as it would with no marks.
+- **The counts.** A page's black, saved and spared dots are counted exactly, and the total is their sum.
+- **Blank pages.** A page is left out exactly when `--skip-blank` is given, it has no black dot, and no
+  `--keep-pages` names it.
+- **Failures.** If a page's rows are cut short, or a read, a write or the save reports a failure, the
+  job gets no total and doesn't exit with 0. A page gets no line if one of its writes failed. No input
+  can crash the code that parses a header or a mark.
 
-**The report.**
-- The counts of black, saved and spared dots are exact, for a page on one core and for a band on
-  several. The saving is the number of dots that turned from black to white, and saved plus spared is
-  what would be saved with no marks.
-- On one core, a page's line gives its own counts, and the total gives their sum.
-
-**Marks,** once the options have been read.
-- No mark is dropped. A page gets the area of each mark that names its number, and no other.
-- A range such as `2-7/4` names just its first page and those a whole number of steps later, up to
-  its end.
-- A stretch of millimetres becomes exactly the dots that are even partly inside it.
-- A mark counts as on a page exactly when it covers at least one of that page's dots.
-
-**Blank pages,** once the options have been read.
-- On one core, a page is left out exactly when `--skip-blank` is given, the page has no black dot, and
-  no `--keep-pages` names its number. Nothing of it is written. Every other page is written whole, as
-  it would be without the option.
-- On several, the same holds if the bands come out in order, and each is told rightly whether the page
-  above it is white.
-- A page's line says "left out" under just those three conditions, going by its count of black dots.
-
-**Failures and memory.**
-- On one core, a page whose rows are cut short never succeeds. On several, a band that was only partly
-  read is never printed.
-- Rows that are read from a file are only used if its size and time are unchanged after that read.
-- If a page or a batch fails, or reading the input or saving the output reports a failure, the job
-  gets no total and no warnings, and doesn't exit with 0.
-- On one core, a page gets no line if any of its writes reported a failure. A write to standard output
-  only succeeds once its bytes have left the program.
-- No input can crash the code that parses a page's header or a mark.
-- On several cores, the buffers for reading take at most 1 MB in all, and a batch has at most 512
-  pages. On one, the filter leaves at most two rims of rows waiting in the input's buffer. Neither
-  limit counts the filter's own working rows.
-- On one core, the window among those working rows never has room for more rows than the page has had
-  so far, whatever its header says.
-
-## Where the proofs stop
-- On one core, they start from a page's width and height, and the bytes that were read for it. They
-  end at `output.pass_on`, which hands bytes to the output, and say nothing of any other write.
-- On several cores, they cover one band at a time, from the file to standard output, if the file
-  doesn't change meanwhile.
-- They don't show that a good job finishes. Outside the two parsers, indexes and sums that the
-  compiler can't show to be safe are checked as the program runs.
+On several cores, each page is cut into bands of rows, and the proofs cover one band at a time, if the
+file doesn't change meanwhile. They don't show, on any number of cores, that a good job finishes.
 
 ## What's only tested
-- Reading a file or a pipe in order, finding where each page begins, taking its width and height from
-  its header, and the form of the header that's written.
-- That each page gets the right number. That number decides its marks, and whether `--keep-pages`
-  keeps it when it's blank.
-- What the text of a mark means: where its rectangle's sides are, that `--keep-pages` covers the whole
-  page, that a list names just the pages of its ranges, and which texts are refused.
-- That the warnings are of just the marks that were on no page, in order and as typed.
-- On several cores, that every band is printed and counted, in order, and is told rightly whether the
-  page above it is white, and that one core's failure fails the batch. So whole pages, their lines and
-  the total are only tested there.
-- That the report's lines are printed, one for every page. Its percentages, the total's counts of
-  pages and of pages left out, and the rest of its wording.
-- That `--skip-blank` changes no warning, and what it writes of a page that's cut short.
-- That a change to the file shows in its size or time, and that they're compared with those that it
-  had when it was opened.
-- That the whole program's memory doesn't grow with the job, with a mark's height or range of pages,
-  or with the white rows that `--skip-blank` holds back. It's measured on 1 GB pages, and on jobs of
-  over 200,000 pages from files and pipes, on one core and on four.
-- That the pages are never written to the input file.
-- That rows come out as they go in.
-- That a pipe or a device that `--out` names gets the same bytes as standard output, as promptly.
-- That each output is given the right kind of write, so that a reported page has really been written
-  whole, and that a failed write ends the job without waiting for input.
-- That the input's buffer only grows as bytes come, and that the other working rows wait for a whole row.
-- That a header that's damaged or cut short is refused, and which exit code a failure gets.
-- That an `--out` file is all or nothing through a kill, a power loss or a failing disk, and telling
-  an ordinary file from a pipe or a device.
-- That a stopped job removes its hidden copy, and ends in time by its signal.
+`stet test --scripts` compares the program with two slow models, on generated pages and on full-size
+ones. These things are tested, and not proved:
 
-The tests also compare pages and reports with a dot-by-dot model on generated pages, and with a
-second model on full-size ones.
+- The options and each mark's text mean what this page says, and wrong ones are refused.
+- The input is read in order, each page gets the right number and size, and a damaged header or a file
+  that changes is noticed.
+- On several cores, the bands make up whole pages in order, with the right counts and the right pages
+  left out, and one core's failure fails the job.
+- The pages reach the output with the right headers, and a pipe or a device gets them promptly. A page
+  that's reported has really been written whole, and the input file is never overwritten.
+- The report has a line for every page, and its wording, percentages, numbers of pages and warnings
+  are right. So is the exit code of each kind of failure.
+- An `--out` file is all or nothing through a kill, a power cut or a failing disk. A stopped job
+  removes its hidden copy, and ends in time by its signal.
+- The program's memory doesn't grow with the job. That's measured on pages of 1 GB, and on jobs of
+  over 200,000 pages.
