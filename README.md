@@ -138,8 +138,8 @@ or a socket. Every other job runs on one. If other work is keeping the cores bus
 set `STET_CORES=1`.
 
 ## What's proved
-`stet prove` checks these for every page and every choice of options. The proofs start from options
-that have been read, and from a page whose number, size and bytes are known.
+`stet prove` shows that these hold for every job on one core. The proofs start from options that have
+been read, and from pages whose numbers, sizes and bytes are known.
 
 - **The dots.** An unmarked dot with no white within the rim distance takes the pattern, and every
   other dot stays as it is. So a white dot never turns black, and the rim is always kept. A stroke is
@@ -154,8 +154,8 @@ that have been read, and from a page whose number, size and bytes are known.
   job gets no total and doesn't exit with 0. A page gets no line if one of its writes failed. No input
   can crash the code that parses a header or a mark.
 
-On several cores, each page is cut into bands of rows, and the proofs cover one band at a time, if the
-file doesn't change meanwhile. They don't show, on any number of cores, that a good job finishes.
+On several cores, each page is cut into bands of rows. Each band's dots and counts are proved, if the
+file doesn't change meanwhile, but whole pages are only tested. No proof shows that a good job finishes.
 
 ## What's only tested
 `stet test --scripts` compares the program with two slow models, on generated pages and on full-size
