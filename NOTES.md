@@ -10,9 +10,11 @@
    without `--skip-blank`.
 6. The report is exact. The saving is the number of dots removed, and saved plus spared is what the
    job would save with no marks. It says just which pages were left out, and how many.
-7. Nothing unfinished is passed off as finished. A page's line comes as that page ends, once it has
-   been left out or written whole, which for an ordinary `--out` file means to the hidden copy. The
-   total comes only after all the output has been written, so a damaged or incomplete job has none.
+7. Nothing unfinished is passed off as finished. A page's line comes as that page ends. For an
+   ordinary `--out` file, the line doesn't say that the page has been stored anywhere. Only the total
+   does. For every other output, a page that's reported, and not left out, has already been written
+   whole. The total comes only after all the output has been written, so a damaged or incomplete job
+   has none.
 8. An ordinary `--out` file never holds part of a job.
 9. The pages are never written to the file that they're read from.
 10. A job of any length goes through in the memory of a small window of rows, one for each core. That
