@@ -47,8 +47,9 @@ reported. A failed write ends the job at once, with a message and 2, or quietly 
 output's reader has gone. A signal stops it at once too.
 
 **An ordinary `--out` file** always holds all of its old contents or all of the new pages. The pages go
-to a hidden copy, and their lines come as they do. The last step of saving puts that copy in the
-file's place. Only a failure or a stop during that last step can leave the new pages without a total.
+to a hidden copy, and the last step of saving puts that copy in the file's place. A page's line doesn't
+say that the page has been stored anywhere, even in the copy. Only the total does. The file can hold the
+new pages without a total, but only after a failure or a stop during that last step.
 
 After Ctrl-C, SIGTERM or SIGHUP, the job removes the copy, leaves the file as it was, and ends by that
 signal within two seconds. A huge copy can take longer, since removing it takes as long as the disk
@@ -58,9 +59,12 @@ written, it may finish the save first. A job under `nohup` survives a hang-up.
 It can't clean up after SIGKILL or another signal, a power cut, or running out of memory. Nor can it if
 it's stuck for over a second after the signal, or until a second Ctrl-C. That can happen with a report
 that nobody reads, a disk that stalls, or a rim so wide that its rows take gigabytes. Then the file is
-still whole, but the pages so far are left beside it in `.NAME.<hex>.saving~`. If `--out` is a link,
-that's beside the file that it leads to. The next job with the same `--out` removes the copy. To remove
-all such copies yourself, run this in that folder while no job is saving there:
+still whole, but the hidden copy is left beside it as `.NAME.<hex>.saving~`. If `--out` is a link,
+that's beside the file that it leads to.
+
+A copy that's left behind may lack pages that were reported, so run the whole job again. The next job
+with the same `--out` removes the copy. To remove all such copies yourself, run this in that folder
+while no job is saving there:
 
     rm -f .*.saving~
 
@@ -166,8 +170,9 @@ ones. These things are tested, and not proved:
   that changes is noticed.
 - On several cores, the bands make up whole pages in order, with the right counts and the right pages
   left out, and one core's failure fails the job.
-- The pages reach the output with the right headers, and a pipe or a device gets them promptly. A page
-  that's reported has really been written whole, and the input file is never overwritten.
+- The pages reach the output with the right headers, and a pipe or a device gets them promptly. Except
+  in an ordinary `--out` file, a page that's reported, and not left out, has already been written whole.
+  The input file is never overwritten.
 - The report has a line for every page, and its wording, percentages, numbers of pages and warnings
   are right. So is the exit code of each kind of failure.
 - An `--out` file is all or nothing through a kill, a power cut or a failing disk. A stopped job
