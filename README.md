@@ -43,8 +43,9 @@ Only a finished job gets a total.
 
 **Standard output, a pipe or a device** gets each row as soon as it's finished, and keeps what it got.
 A page gets its line only once all of it has been written, so you can restart after the last page
-reported. A failed write ends the job at once, with a message and 2, or quietly with 141 if standard
-output's reader has gone. A signal stops it at once too.
+reported, unless the output then lost it. A pipe's reader may quit with pages unread, and a power cut
+may lose the end of a redirected file. A failed write ends the job at once, with a message and 2, or
+quietly with 141 if standard output's reader has gone. A signal stops it at once too.
 
 **An ordinary `--out` file** always holds all of its old contents or all of the new pages. The pages go
 to a hidden copy, and the last step of saving puts that copy in the file's place. A page's line doesn't
@@ -155,8 +156,9 @@ been read, and from pages whose numbers, sizes and bytes are known.
 - **Blank pages.** A page is left out exactly when `--skip-blank` is given, it has no black dot, and no
   `--keep-pages` names it.
 - **Failures.** If a page's rows are cut short, or a read, a write or the save reports a failure, the
-  job gets no total and doesn't exit with 0. A page gets no line if one of its writes failed. No input
-  can crash the code that parses a header or a mark.
+  job gets no total and doesn't exit with 0. A page gets no line if one of its writes has reported a
+  failure. With an ordinary `--out` file, though, a failure may not show until after the page's line.
+  No input can crash the code that parses a header or a mark.
 
 On several cores, each page is cut into bands of rows. Each band's dots and counts are proved, if the
 file doesn't change meanwhile, but whole pages are only tested. No proof shows that a good job finishes.

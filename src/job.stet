@@ -33,8 +33,9 @@ fn Summary.use_marks_on(edit self, number: Int, header: Header) {
   @unused.retain(mark => not mark.is_on(number, header))
 }
 
-// Reports each page once all of its rows have been written. `sharing` says how to share a file's
-// pages among the cores. They print them, so it's none unless `write` does too.
+// Reports each page once `write` has taken all of its rows, which a save may not have stored yet.
+// `sharing` says how to share a file's pages among the cores. They print them, so it's none unless
+// `write` does too.
 pub fn filter_pages(
   edit input: Input,
   style: JobStyle,
