@@ -1,13 +1,14 @@
 // What an --out file holds after a job that succeeds, fails or is stopped.
 
 import server/scenarios {
-  check_all_or_nothing, main_host, read_file_bytes, start_command, write_file,
+  CommandResult, check_all_or_nothing, main_host, read_file_bytes, run_command, start_command,
+  write_file,
 }
 import sim
 import unix
 import ../main { hollow, with_tool }
 import ../plain_job { Outcome, model_outcome }
-import ../samples { job_of, solid }
+import ../samples { block, job_of, narrow_page, solid }
 
 fn file_names() -> List<Text> {
   var names = List<Text>()
@@ -35,6 +36,39 @@ test "a damaged job leaves --out as it was" with scenarios {
     write_file("out.pbm", "earlier")
     expect hollow("-o out.pbm", concat([solid(30, 30).pbm(), "P4 8 2 x"])).exit_code == 1
     expect read_file_bytes("out.pbm") == "earlier".bytes
+  })
+}
+
+test "a total says that --out has the pages, and a page's line doesn't" with scenarios {
+  save = "--rim 1 --pattern blank --out light.pbm"
+  saved = narrow_page("\u{7f}AA\u{7f}") + narrow_page("~B~")
+  finished = """
+    page 1: saved 10 of 28 black dots (35.7%)
+    page 2: saved 4 of 18 black dots (22.2%)
+    total for 2 pages: saved 14 of 46 black dots (30.4%)
+
+    """
+  cut_short = """
+    page 1: saved 4 of 18 black dots (22.2%)
+    hollow: page 2: the input ends before the page does
+
+    """
+  with_tool(() => {
+    write_file("light.pbm", narrow_page("U"))
+    expect run_command(save, input: block(4) + narrow_page("~~~"))
+      == CommandResult { stderr: finished }
+
+    first = run_command("light.pbm")
+    expect first.exit_code == 0 and first.stdout == saved
+    expect first.stderr.ends_with("total for 2 pages: saved 0 of 32 black dots (0.0%)\n")
+
+    // This job reports a page, but the file still has the last job's.
+    expect run_command(save, input: narrow_page("~~~") + "P4\n8 4\n\u{7f}\u{7f}\u{7f}")
+      == CommandResult { exit_code: 1, stderr: cut_short }
+
+    second = run_command("--keep-pages 1- light.pbm")
+    expect second.exit_code == 0 and second.stdout == saved
+    expect second.stderr.ends_with("total for 2 pages: saved 0 of 32 black dots (0.0%), spared 0\n")
   })
 }
 
